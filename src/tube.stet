@@ -1,0 +1,75 @@
+// The inner tube: a ring of sections that are numbered from 1, some of which leak.
+
+// The sections from `first` up to `last`. If `last` is the lower, the arc runs past the valve,
+// which is between the highest section and section 1.
+pub data Arc { first: Int, last: Int }
+
+pub fn Arc.has(self, section: Int) -> Bool {
+  if @first <= @last { @first <= section <= @last } else { section >= @first or section <= @last }
+}
+
+pub fn Arc.is_on_tube(self, sections: Size) -> Bool {
+  1 <= @first <= sections and 1 <= @last <= sections
+}
+
+pub fn Arc.width(self, sections: Size) -> Int {
+  require @is_on_tube(sections)
+
+  if @first <= @last { @last - @first + 1 } else { sections - @first + 1 + @last }
+}
+
+// Returns the number of streams of bubbles when the arc is dipped and no hole is covered.
+pub fn Arc.leaks_inside(self, leaks: [Int]) -> Size { leaks.count(leak => @has(leak)) }
+
+// The sections that leak, in rising order.
+pub type Placement = List<Int>
+
+pub spec fn is_placement(leaks: [Int], sections: Int, leak_count: Int) -> Bool {
+  leaks.size == leak_count
+    and (every leak in leaks { 1 <= leak <= sections })
+    and every j in 0..leaks.size {
+      every i in 0..j { leaks[i] < leaks[j] }
+    }
+}
+
+pub spec fn has_no_repeats(placements: [Placement]) -> Bool {
+  every j in 0..placements.size {
+    every i in 0..j { placements[i] != placements[j] }
+  }
+}
+
+pub fn all_placements(sections: Size, leak_count: Size) -> List<Placement> {
+  claim every leaks in result { is_placement(leaks, sections, leak_count) }
+  claim every leaks: Placement {
+    if is_placement(leaks, sections, leak_count) { result.has(leaks) }
+  }
+
+  claim has_no_repeats(result)
+  claim if leak_count <= sections { result.size > 0 }
+
+  if leak_count == 0 { return [[]] }
+  if sections == 0 { return [] }
+
+  last_is_sound = all_placements(sections - 1, leak_count)
+  one_fewer = all_placements(sections - 1, leak_count - 1)
+  last_leaks = one_fewer.map(others => others + [sections])
+  prove every leaks: Placement {
+    if is_placement(leaks, sections, leak_count) {
+      last_is_sound.has(leaks) or last_leaks.has(leaks)
+    }
+  } by {
+    if is_placement(leaks, sections, leak_count) {
+      if leaks[leak_count - 1] == sections {
+        others = leaks[..leak_count - 1]
+        prove is_placement(others, sections - 1, leak_count - 1)
+        prove one_fewer.has(others)
+        prove leaks == others + [sections]
+        prove last_leaks.has(leaks)
+      } else {
+        prove is_placement(leaks, sections - 1, leak_count)
+      }
+    }
+  }
+
+  last_is_sound + last_leaks
+}
