@@ -24,12 +24,12 @@ pub fn Arc.leaks_inside(self, leaks: [Int]) -> Size { leaks.count(leak => @has(l
 // The sections that leak, in rising order.
 pub type Placement = List<Int>
 
+pub spec fn is_rising(leaks: [Int]) -> Bool {
+  every j in 0..leaks.size { every i in 0..j { leaks[i] < leaks[j] } }
+}
+
 pub spec fn is_placement(leaks: [Int], sections: Int, leak_count: Int) -> Bool {
-  leaks.size == leak_count
-    and (every leak in leaks { 1 <= leak <= sections })
-    and every j in 0..leaks.size {
-      every i in 0..j { leaks[i] < leaks[j] }
-    }
+  leaks.size == leak_count and is_rising(leaks) and every leak in leaks { 1 <= leak <= sections }
 }
 
 pub spec fn has_no_repeats(placements: [Placement]) -> Bool {
