@@ -1,4 +1,4 @@
-fn clue(first: Int, last: Int, streams: Size) -> Clue { Clue { arc: Arc { first, last }, streams } }
+import ./helpers { clue }
 
 test "exact answers need no cover-up" {
   clues = [clue(1, 4, 1), clue(8, 2, 2), clue(3, 5, 0)]

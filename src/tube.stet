@@ -25,7 +25,9 @@ pub fn Arc.leaks_inside(self, leaks: [Int]) -> Size { leaks.count(leak => @has(l
 pub type Placement = List<Int>
 
 pub spec fn is_rising(leaks: [Int]) -> Bool {
-  every j in 0..leaks.size { every i in 0..j { leaks[i] < leaks[j] } }
+  every j in 0..leaks.size {
+    every i in 0..j { leaks[i] < leaks[j] }
+  }
 }
 
 pub spec fn is_placement(leaks: [Int], sections: Int, leak_count: Int) -> Bool {
@@ -72,4 +74,11 @@ pub fn all_placements(sections: Size, leak_count: Size) -> List<Placement> {
   }
 
   last_is_sound + last_leaks
+}
+
+// Returns the sections that leak in any of the placements, in rising order.
+pub fn leaky_sections(placements: [Placement]) -> List<Int> {
+  var sections = Set<Int>()
+  for leaks in placements { sections.extend(leaks) }
+  sections.keys().sorted()
 }

@@ -1,0 +1,83 @@
+// The state of a duel. The leaks are never chosen: it keeps every placement that still fits.
+import ./clues { Clue, fits }
+import ./tube { Arc, Placement, is_placement }
+
+// `bucket` is the most sections that one dip can put under water.
+pub data Rules { sections: Size, leaks: Size, bucket: Size, dips: Size, patches: Size }
+  where 1 <= leaks <= sections, 1 <= bucket <= sections
+
+pub type Refusal = no_dips_left | off_the_tube | too_wide | impossible_answer
+
+pub type Duel {
+  pub readonly rules: Rules,
+  pub readonly clues: List<Clue>,
+  pub readonly placements: List<Placement>,
+}
+  // Some placement always fits.
+  claim @placements.size > 0
+
+  // The placements are exactly those that fit, once each.
+  claim every leaks in @placements { is_possible(leaks, @rules, @clues) }
+  claim every leaks: Placement {
+    if is_possible(leaks, @rules, @clues) { @placements.has(leaks) }
+  }
+  claim tube.has_no_repeats(@placements)
+
+  claim @clues.size <= @rules.dips
+  claim every clue in @clues { fits_bucket(clue.arc, @rules) }
+
+pub spec fn is_possible(leaks: [Int], rules: Rules, answers: [Clue]) -> Bool {
+  is_placement(leaks, rules.sections, rules.leaks) and fits(leaks, answers)
+}
+
+spec fn fits_bucket(arc: Arc, rules: Rules) -> Bool {
+  arc.is_on_tube(rules.sections) and arc.width(rules.sections) <= rules.bucket
+}
+
+pub fn Duel.new(rules: Rules) -> Duel {
+  claim result.rules == rules and result.clues.is_empty()
+
+  Duel { rules, clues: [], placements: tube.all_placements(rules.sections, rules.leaks) }
+}
+
+pub fn Duel.dips_left(self) -> Int { @rules.dips - @clues.size }
+
+// Returns the sections that leak in some placement, in rising order.
+pub fn Duel.suspects(self) -> List<Int> { tube.leaky_sections(@placements) }
+
+// Returns the placements that would still fit after this answer.
+pub fn Duel.placements_after(self, clue: Clue) -> List<Placement> {
+  claim every leaks in result { is_possible(leaks, @rules, @clues + [clue]) }
+  claim every leaks: Placement {
+    if is_possible(leaks, @rules, @clues + [clue]) { result.has(leaks) }
+  }
+
+  claim tube.has_no_repeats(result)
+
+  answers = @clues + [clue]
+  @placements.filter(leaks => fits(leaks, answers))
+}
+
+pub fn Duel.check_dip(self, arc: Arc) {
+  claim succeeds == (@clues.size < @rules.dips and fits_bucket(arc, @rules))
+
+  if @dips_left() == 0 { fail Refusal.no_dips_left }
+  if not arc.is_on_tube(@rules.sections) { fail Refusal.off_the_tube }
+  if arc.width(@rules.sections) > @rules.bucket { fail Refusal.too_wide }
+}
+
+// Spends a dip, and records its answer.
+pub fn Duel.record(edit self, clue: Clue) {
+  claim succeeds
+    == ((old @clues).size < @rules.dips
+      and fits_bucket(clue.arc, @rules)
+      and any leaks: Placement { is_possible(leaks, @rules, old @clues + [clue]) })
+  claim if succeeds { @clues == old @clues + [clue] and @rules == old @rules }
+  claim if fails { identical(self, old self) }
+
+  @check_dip(clue.arc)
+  remaining = @placements_after(clue)
+  if remaining.is_empty() { fail Refusal.impossible_answer }
+  @clues.push(clue)
+  @placements = remaining
+}
