@@ -3,7 +3,7 @@ import ./clues { Clue, fits }
 import ./tube { Arc, Placement, is_placement }
 
 // `bucket` is the most sections that one dip can put under water.
-pub data Rules { sections: Size, leaks: Size, bucket: Size, dips: Size, patches: Size }
+pub data Rules { sections: Size, leaks: Size, bucket: Size, dips: u16, patches: Size }
   where 1 <= leaks <= sections, 1 <= bucket <= sections
 
 pub type Refusal = no_dips_left | off_the_tube | too_wide | impossible_answer
@@ -53,6 +53,7 @@ pub fn Duel.placements_after(self, clue: Clue) -> List<Placement> {
   }
 
   claim tube.has_no_repeats(result)
+  claim if clue.streams > @rules.leaks { result.is_empty() }
 
   answers = @clues + [clue]
   @placements.filter(leaks => fits(leaks, answers))

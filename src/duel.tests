@@ -55,7 +55,7 @@ fn model_placements(steps: [Step]) -> List<Placement> {
 }
 
 test "a duel agrees with trying every cover-up" (steps: List<Step>) {
-  var state = Duel.new(Rules { ..small_rules, bucket: 4, dips: steps.size })
+  var state = Duel.new(Rules { ..small_rules, bucket: 4, dips: u16(steps.size) })
   var accepted = List<Step>()
   for step in steps {
     answer = clue(step.first, (step.first + step.extra_width - 1) % 6 + 1, step.streams)

@@ -1,0 +1,39 @@
+// The computer gremlin.
+import ./clues { Clue }
+import ./duel { Duel }
+import ./tube { Arc }
+
+// Returns the answer that leaves the most placements. Of those that tie, it's the one that leaves
+// the most with the finger still free, and then the one with the fewest streams.
+pub fn answer(state: Duel, arc: Arc) -> Clue {
+  claim result.arc == arc
+  claim state.placements_after(result).size > 0
+  claim every streams: Size {
+    state.placements_after(Clue { arc, streams }).size <= state.placements_after(result).size
+  }
+
+  // The truth about any placement is a possible answer, so the best answer is possible too.
+  spec truth = Clue { arc, streams: arc.leaks_inside(state.placements[0]) }
+  prove duel.is_possible(state.placements[0], state.rules, state.clues + [truth])
+
+  var best = Clue { arc, streams: 0 }
+  for streams in 1..state.rules.leaks + 1 {
+    invariant best.arc == arc
+    invariant if truth.streams < streams { state.placements_after(best).size > 0 }
+    invariant every tried in 0..streams {
+      state.placements_after(Clue { arc, streams: tried }).size <= state.placements_after(best).size
+    }
+
+    candidate = Clue { arc, streams }
+    if room_left(state, candidate) > room_left(state, best) { best = candidate }
+  }
+
+  best
+}
+
+// Returns how many placements the answer leaves, and how many of them need no cover-up yet.
+fn room_left(state: Duel, clue: Clue) -> (Int, Int) {
+  remaining = state.placements_after(clue)
+  answers = state.clues + [clue]
+  (remaining.size, remaining.count(leaks => clues.covered_dip(leaks, answers) is none))
+}
