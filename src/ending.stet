@@ -1,0 +1,51 @@
+// The end of a duel: the patches go on, and the gremlin has to say where the leaks were.
+import ./clues { Story, explains }
+import ./duel { Duel }
+import ./tube { is_placement }
+
+pub type Side = mechanic | gremlin
+pub data Ending { winner: Side, story: Story }
+pub type BadPatches = too_many | off_the_tube
+
+spec fn is_credible(story: Story, state: Duel) -> Bool {
+  is_placement(story.leaks, state.rules.sections, state.rules.leaks)
+    and explains(story, state.clues)
+}
+
+// The gremlin chooses its leaks only now, so it escapes the patches if any placement does.
+pub fn settle(state: Duel, patches: [Int]) -> Ending {
+  claim succeeds
+    == (patches.size <= state.rules.patches
+      and every patch in patches { 1 <= patch <= state.rules.sections })
+  claim if succeeds { is_credible(result.story, state) }
+
+  // The gremlin only wins by showing a leak that has no patch.
+  claim if succeeds and result.winner == :gremlin {
+    any leak in result.story.leaks { not patches.has(leak) }
+  }
+
+  // The mechanic only wins if no story at all would leave the tire flat.
+  claim if succeeds and result.winner == :mechanic {
+    every story: Story {
+      if is_credible(story, state) {
+        every leak in story.leaks { patches.has(leak) }
+      }
+    }
+  }
+
+  if patches.size > state.rules.patches { fail BadPatches.too_many }
+  if not patches.all(patch => 1 <= patch <= state.rules.sections) { fail BadPatches.off_the_tube }
+
+  if state.placements.first_where(leaks => leaks.any(leak => not patches.has(leak)))
+      is some(escape) {
+    return Ending { winner: :gremlin, story: clues.story_for(escape, state.clues) }
+  }
+
+  prove every story: Story {
+    if is_credible(story, state) { state.placements.has(story.leaks) }
+  } by {
+    if is_credible(story, state) { clues.explained_leaks_fit(story, state.clues) }
+  }
+
+  Ending { winner: :mechanic, story: clues.story_for(state.placements[0], state.clues) }
+}
