@@ -1,0 +1,36 @@
+// Parses the mechanic's moves. Whether a move is allowed is for the duel to say.
+import ./tube { Arc }
+
+pub type Move = dip(Arc) | patch(List<Int>)
+
+// The line has been trimmed and put in lower case. The word "dip" may be left out.
+pub fn parse_move(line: Str) -> Move? {
+  if line.strip_prefix("patch") is some(rest) { return :patch(try parse_patches(rest)) }
+  :dip(try parse_arc(line.trim_prefix("dip")))
+}
+
+// Reads "3 8", "3-8" or just "3".
+fn parse_arc(text: Str) -> Arc? {
+  if text.cut('-') is (first, some(last)) {
+    return Arc { first: try first.trim().to_int(), last: try last.trim().to_int() }
+  }
+
+  match try parse_numbers(text) {
+    [section] => Arc { first: section, last: section }
+    [first, last] => Arc { first, last }
+    else => none
+  }
+}
+
+// A bare "patch" isn't a move, since it would throw the duel away.
+fn parse_patches(text: Str) -> List<Int>? {
+  var sections = (try parse_numbers(text)).sorted()
+  sections.dedup()
+  if sections.is_empty() { none } else { sections }
+}
+
+fn parse_numbers(text: Str) -> List<Int>? {
+  var numbers = List<Int>()
+  for word in text.replace(",", " ").words() { numbers.push(try word.to_int()) }
+  numbers
+}
