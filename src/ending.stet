@@ -1,6 +1,6 @@
 // The end of a duel: the patches go on, and the gremlin has to say where the leaks were.
 import ./clues { Story, explains }
-import ./duel { Duel }
+import ./duel { Duel, Rules }
 import ./tube { is_placement }
 
 pub type Side = mechanic | gremlin
@@ -12,11 +12,18 @@ spec fn is_credible(story: Story, state: Duel) -> Bool {
     and explains(story, state.clues)
 }
 
+spec fn are_allowed(patches: [Int], rules: Rules) -> Bool {
+  patches.size <= rules.patches and every patch in patches { 1 <= patch <= rules.sections }
+}
+
+pub fn check_patches(rules: Rules, patches: [Int]) {
+  if patches.size > rules.patches { fail BadPatches.too_many }
+  if not patches.all(patch => 1 <= patch <= rules.sections) { fail BadPatches.off_the_tube }
+}
+
 // The gremlin chooses its leaks only now, so it escapes the patches if any placement does.
 pub fn settle(state: Duel, patches: [Int]) -> Ending {
-  claim succeeds
-    == (patches.size <= state.rules.patches
-      and every patch in patches { 1 <= patch <= state.rules.sections })
+  claim succeeds == are_allowed(patches, state.rules)
   claim if succeeds { is_credible(result.story, state) }
 
   // The gremlin only wins by showing a leak that has no patch.
@@ -33,9 +40,7 @@ pub fn settle(state: Duel, patches: [Int]) -> Ending {
     }
   }
 
-  if patches.size > state.rules.patches { fail BadPatches.too_many }
-  if not patches.all(patch => 1 <= patch <= state.rules.sections) { fail BadPatches.off_the_tube }
-
+  check_patches(state.rules, patches)
   if state.placements.first_where(leaks => leaks.any(leak => not patches.has(leak)))
       is some(escape) {
     return Ending { winner: :gremlin, story: clues.story_for(escape, state.clues) }

@@ -1,0 +1,99 @@
+// What the program says to the player.
+import ./board
+import ./clues { Story }
+import ./duel { Duel, Refusal, Rules }
+import ./ending { BadPatches, Side }
+import ./tube { Arc }
+
+pub fn introduction(rules: Rules) -> Text {
+  leaks = rules.leaks.with_noun("section leaks", "sections leak")
+  patches = rules.patches.with_noun("patch", "patches")
+  """
+    THE SHIFTIEST PUNCTURE
+
+    The inner tube is a ring of {rules.sections} sections, and {leaks}. The mechanic
+    has {rules.dips} dips and {patches}. The bucket holds up to {rules.bucket} sections in a row, and
+    each leak under water makes one stream of bubbles.
+
+    The gremlin doesn't choose where the leaks are until the patches are on. It
+    may give any answers that could be true, and in one dip it may hold a finger
+    over one hole. The mechanic wins by leaving it no place for an unpatched leak.
+    """
+}
+
+pub fn mechanic_help(rules: Rules) -> Text {
+  """
+    You are the mechanic. Type:
+      dip 2 5    to dip sections 2 to 5 (or just 2 5), and dip {rules.sections} 2 wraps around
+      patch 7    to patch section 7 and end the duel (name all your patches at once)
+      help       to see this again
+      quit       to give up
+    On the board, ~ was under water, ? may leak and ! must leak.
+    """
+}
+
+pub fn status(state: Duel) -> Text {
+  honest = state.placements.count(leaks => clues.covered_dip(leaks, state.clues) is none)
+  finger = if honest == 0 {
+    "the finger is spent"
+  } else if honest == state.placements.size {
+    "the finger is still free"
+  } else {
+    "{honest} with the finger still free"
+  }
+
+  fitting = state.placements.size.with_noun("placement fits", "placements fit")
+  "{fitting}, {finger}. {state.dips_left().with_noun("dip", "dips")} left."
+}
+
+pub fn arc_name(arc: Arc) -> Text {
+  if arc.first == arc.last { "section {arc.first}" } else { "sections {arc.first} to {arc.last}" }
+}
+
+pub fn refusal(reason: Refusal, rules: Rules) -> Text {
+  match reason {
+    :no_dips_left => "There are no dips left."
+    :off_the_tube => section_range(rules)
+    :too_wide =>
+      "The bucket only holds {rules.bucket} sections, counting up from the first you name."
+    :impossible_answer => "Impossible! No leaks fit that answer, even with the cover-up."
+  }
+}
+
+pub fn bad_patches(reason: BadPatches, rules: Rules) -> Text {
+  match reason {
+    :too_many => "You only have {rules.patches.with_noun("patch", "patches")}."
+    :off_the_tube => section_range(rules)
+  }
+}
+
+pub fn explanation(state: Duel, story: Story, patches: [Int]) -> Text {
+  leaks = if story.leaks.size == 1 { "The leak was" } else { "The leaks were" }
+  cover_up = if story.cover_up is some(finger) {
+    "In dip {finger.dip + 1}, the gremlin held its finger over section {finger.hole} (X)."
+  } else {
+    "The gremlin never used its finger."
+  }
+
+  "{board.at_end(state, story, patches)}\n\n{leaks} in {section_list(story.leaks)}.\n{cover_up}"
+}
+
+pub fn verdict(winner: Side, story: Story, patches: [Int]) -> Text {
+  match winner {
+    :mechanic => "The tube holds. The mechanic wins!"
+    :gremlin => {
+      missed = story.leaks.filter(leak => not patches.has(leak))
+      "Pssss... air escapes from {section_list(missed)}. The gremlin wins!"
+    }
+  }
+}
+
+// Writes "section 3" or "sections 3, 5 and 9". There has to be at least one.
+pub fn section_list(sections: [Int]) -> Text {
+  last = sections.last() else panic("there's a section to name")
+  if sections.size == 1 { return "section {last}" }
+  others = sections[..sections.size - 1].map(section => "{section}")
+  "sections {others.join(", ")} and {last}"
+}
+
+fn section_range(rules: Rules) -> Text { "The sections are numbered from 1 to {rules.sections}." }
