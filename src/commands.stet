@@ -1,4 +1,5 @@
-// Parses the mechanic's moves. Whether a move is allowed is for the duel to say.
+// Parses the mechanic's moves and the gremlin's answers. Whether one is allowed is for the duel to
+// say.
 import ./tube { Arc }
 
 pub type Move = dip(Arc) | patch(List<Int>)
@@ -8,6 +9,8 @@ pub fn parse_move(line: Str) -> Move? {
   if line.strip_prefix("patch") is some(rest) { return :patch(try parse_patches(rest)) }
   :dip(try parse_arc(line.trim_prefix("dip")))
 }
+
+pub fn parse_streams(line: Str) -> Size? { Size.of(try line.to_int()) }
 
 // Reads "3 8", "3-8" or just "3".
 fn parse_arc(text: Str) -> Arc? {

@@ -23,3 +23,9 @@ test "anything else is no move" {
   )
   expect parse_move(line) is none
 }
+
+expect parse_streams("2") == 2
+
+test "an answer is one number, and not negative" {
+  expect parse_streams(each("-1", "1 2", "1.5", "none")) is none
+}

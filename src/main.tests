@@ -60,6 +60,41 @@ test "after the last dip, only patches are left" with scenarios {
   })
 }
 
+test "a gremlin who keeps two places open wins" with scenarios {
+  with_tool(() => {
+    output = play_game("--side gremlin", "0\n".repeat(5))
+    expect output.contains("The mechanic patches section 11.")
+    expect output.ends_with("""
+      The leak was in section 12.
+      In dip 3, the gremlin held its finger over section 12 (X).
+      Pssss... air escapes from section 12. The gremlin wins!
+
+      """)
+  })
+}
+
+test "a gremlin who gives the leak away loses" with scenarios {
+  with_tool(() => {
+    expect play_game("--side gremlin", "1\n".repeat(4)).ends_with("""
+      The leak was in section 1.
+      The gremlin never used its finger.
+      The tube holds. The mechanic wins!
+
+      """)
+  })
+}
+
+test "a gremlin's impossible answer is refused, and the same dip is asked again" with scenarios {
+  with_tool(() => {
+    output = play_game("--side gremlin", "2\nlots\n1\n")
+    prompt = "The mechanic dips sections 1 to 6. How many streams does it see?\n"
+    expect output.contains(
+      "{prompt}Impossible! No leaks fit that answer, even with the cover-up.\n{prompt}I didn't"
+    )
+    expect output.contains("6 placements fit, the finger is still free. 4 dips left.")
+  })
+}
+
 test "a duel that's abandoned is still explained" with scenarios {
   input = each("1 6\n7 12\nquit\npatch 1\n", "1 6\n7 12")
   with_tool(() => {
@@ -78,9 +113,9 @@ test "each prompt is shown before the game waits for a line" with scenarios {
   })
 }
 
-test "any bytes at all end in an explanation" (input: List<u8>) with scenarios {
+test "any bytes at all end in an explanation" (input: List<u8>, side: Side) with scenarios {
   with_tool(() => {
-    expect play_game("", input).contains("The leak was in section ")
+    expect play_game("--side {side.name}", input).contains("The leak was in section ")
   })
 }
 

@@ -21,11 +21,21 @@ pub fn introduction(rules: Rules) -> Text {
     """
 }
 
-pub fn mechanic_help(rules: Rules) -> Text {
+pub fn help(rules: Rules, side: Side) -> Text {
+  moves = match side {
+    :mechanic => """
+      You are the mechanic. Type:
+        dip 2 5    to dip sections 2 to 5 (or just 2 5), and dip {rules.sections} 2 wraps around
+        patch 7    to patch section 7 and end the duel (name all your patches at once)
+      """
+    :gremlin => """
+      You are the gremlin. You needn't say when you use your finger. Type:
+        0, 1, ...  to say how many streams of bubbles the mechanic sees
+      """
+  }
+
   """
-    You are the mechanic. Type:
-      dip 2 5    to dip sections 2 to 5 (or just 2 5), and dip {rules.sections} 2 wraps around
-      patch 7    to patch section 7 and end the duel (name all your patches at once)
+    {moves}
       help       to see this again
       quit       to give up
     On the board, ~ was under water, ? may leak and ! must leak.

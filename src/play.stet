@@ -1,26 +1,34 @@
 // The conversation with the player, a whole line at a time.
 import io
 import ./board
+import ./clues { Clue }
 import ./commands
 import ./duel { Duel, Rules }
-import ./ending
+import ./ending { Side }
 import ./gremlin
 import ./mechanic
 import ./messages
 import ./tube { Arc }
 
-pub fn run(rules: Rules) {
-  var input = io.stdin(), state = Duel.new(rules)
-  Console.print("{messages.introduction(rules)}\n\n{messages.mechanic_help(rules)}")
-  patches = play_mechanic(edit input, edit state)
+// The player's side, and where the player's lines come from.
+type Player { side: Side, input: io.Reader }
+
+pub fn run(rules: Rules, side: Side) {
+  var player = Player { side, input: io.stdin() }, state = Duel.new(rules)
+  Console.print("{messages.introduction(rules)}\n\n{messages.help(rules, side)}")
+  patches = match side {
+    :mechanic => play_mechanic(edit player, edit state)
+    :gremlin => play_gremlin(edit player, edit state)
+  }
+
   show_ending(state, patches)
 }
 
 // Returns the patches, or none if the player leaves first.
-fn play_mechanic(edit input: io.Reader, edit state: Duel) -> List<Int>? {
+fn play_mechanic(edit player: Player, edit state: Duel) -> List<Int>? {
   Console.print("\n{board.during_play(state)}\n{messages.status(state)}")
   loop {
-    line = try ask(edit input, state, mechanic_prompt(state))
+    line = try player.ask(state, mechanic_prompt(state))
     match commands.parse_move(line) {
       some(:dip(arc)) => dip_against_computer(edit state, arc)
       some(:patch(patches)) => {
@@ -58,16 +66,48 @@ fn dip_against_computer(edit state: Duel, arc: Arc) {
   Console.print("\n{board.during_play(state)}\n{messages.status(state)}")
 }
 
+// Returns the computer's patches, or none if the player leaves first.
+fn play_gremlin(edit player: Player, edit state: Duel) -> List<Int>? {
+  while mechanic.next_dip(state) is some(arc) {
+    Console.print("\n{board.with_open_dip(state, arc)}\n{messages.status(state)}")
+    prompt = "The mechanic dips {messages.arc_name(arc)}. How many streams does it see?"
+    loop {
+      line = try player.ask(state, prompt)
+      if record_answer(edit state, arc, line) { break }
+    }
+  }
+
+  patches = mechanic.choose_patches(state)
+  Console.print("\n{board.during_play(state)}\n{messages.status(state)}")
+  Console.print("The mechanic patches {messages.section_list(patches)}.")
+  patches
+}
+
+// Returns false, after saying why, if the answer is refused.
+fn record_answer(edit state: Duel, arc: Arc, line: Str) -> Bool {
+  streams = commands.parse_streams(line) else {
+    Console.print("I didn't understand that. Try a number, such as 0 or 1, or help.")
+    return false
+  }
+
+  state.record(Clue { arc, streams }) catch reason {
+    Console.print(messages.refusal(reason, state.rules))
+    return false
+  }
+
+  true
+}
+
 // Prompts until the player types something other than a request for help. Returns it trimmed and
 // in lower case, or none if the player quits or the input ends.
-fn ask(edit input: io.Reader, state: Duel, prompt: Str) -> Text? {
+fn Player.ask(edit self, state: Duel, prompt: Str) -> Text? {
   loop {
     Console.print(prompt)
-    line = (try input.read_line()).utf8_lossy().trim().lower_ascii()
+    line = (try @input.read_line()).utf8_lossy().trim().lower_ascii()
     match line {
       "" => {}
       "quit" => return none
-      "help" => Console.print(messages.mechanic_help(state.rules))
+      "help" => Console.print(messages.help(state.rules, @side))
       else => return line
     }
   }
