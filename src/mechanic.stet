@@ -10,7 +10,9 @@ pub fn can_win_now(state: Duel) -> Bool { state.suspects().size <= state.rules.p
 // Returns none when it's time to patch.
 pub fn next_dip(state: Duel) -> Arc? {
   if state.dips_left() == 0 or can_win_now(state) { return none }
-  all_dips(state.rules).min_by(arc => work_by_answer(state, arc).sorted().reversed())
+  all_dips(state.rules)
+    .filter(arc => tells_placements_apart(state, arc))
+    .min_by(arc => work_by_answer(state, arc).sorted().reversed())
 }
 
 // Returns the suspects that leak in the most placements, in rising order.
@@ -30,6 +32,13 @@ fn all_dips(rules: Rules) -> List<Arc> {
   }
 
   arcs
+}
+
+// When no dip is sure to help, a pointless one can score best. But a real one lets the gremlin
+// slip.
+fn tells_placements_apart(state: Duel, arc: Arc) -> Bool {
+  in_first = arc.leaks_inside(state.placements[0])
+  state.placements.any(leaks => arc.leaks_inside(leaks) != in_first)
 }
 
 fn work_by_answer(state: Duel, arc: Arc) -> List<Int> {

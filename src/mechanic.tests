@@ -17,3 +17,8 @@ test "it considers each dip that fits the bucket, including those past the valve
   arc = Arc { first: each(1..=6), last: each(1..=6) }
   expect all_dips(small_rules).has(arc) == (arc.width(6) <= 3)
 }
+
+test "it doesn't waste its last dip on sections that are known to be sound" {
+  state = duel_after(Rules { ..small_rules, leaks: 1, patches: 1, dips: 2 }, [clue(4, 5, 1)])
+  expect next_dip(state) == Arc { first: 4, last: 4 }
+}
