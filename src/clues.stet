@@ -32,6 +32,11 @@ pub fn covered_dip(leaks: [Int], clues: [Clue]) -> Size? {
   clues.find_where(clue => clue.hidden_streams(leaks) > 0)
 }
 
+// Returns how many of these placements, which all fit, leave the gremlin's finger free.
+pub fn count_without_cover_up(placements: [Placement], clues: [Clue]) -> Size {
+  placements.count(leaks => covered_dip(leaks, clues) is none)
+}
+
 // Returns true if every answer is exact for these leaks, except that one may be a stream short.
 pub fn fits(leaks: [Int], clues: [Clue]) -> Bool {
   covered = covered_dip(leaks, clues)

@@ -32,8 +32,7 @@ pub fn answer(state: Duel, arc: Arc) -> Clue {
 }
 
 // Returns how many placements the answer leaves, and how many of them need no cover-up yet.
-fn room_left(state: Duel, clue: Clue) -> (Int, Int) {
+pub fn room_left(state: Duel, clue: Clue) -> (Int, Int) {
   remaining = state.placements_after(clue)
-  answers = state.clues + [clue]
-  (remaining.size, remaining.count(leaks => clues.covered_dip(leaks, answers) is none))
+  (remaining.size, clues.count_without_cover_up(remaining, state.clues + [clue]))
 }

@@ -95,6 +95,16 @@ test "a gremlin's impossible answer is refused, and the same dip is asked again"
   })
 }
 
+test "help, hints and the list cost nothing, on either side" with scenarios {
+  (side, hint) = each(("mechanic", "Try dip 1 6."), ("gremlin", "Say 1 to keep 6 placements"))
+  with_tool(() => {
+    output = play_game("--side {side}", "help\n\nhint\nlist\n")
+    expect output.count("You are the {side}.") == 2
+    expect output.contains(hint) and output.contains("The leaks could be in")
+    expect output.count("dips left") == 1
+  })
+}
+
 test "a duel that's abandoned is still explained" with scenarios {
   input = each("1 6\n7 12\nquit\npatch 1\n", "1 6\n7 12")
   with_tool(() => {

@@ -36,6 +36,8 @@ pub fn help(rules: Rules, side: Side) -> Text {
 
   """
     {moves}
+      list       to list the placements of the leaks that still fit
+      hint       to get some advice
       help       to see this again
       quit       to give up
     On the board, ~ was under water, ? may leak and ! must leak.
@@ -43,7 +45,7 @@ pub fn help(rules: Rules, side: Side) -> Text {
 }
 
 pub fn status(state: Duel) -> Text {
-  honest = state.placements.count(leaks => clues.covered_dip(leaks, state.clues) is none)
+  honest = clues.count_without_cover_up(state.placements, state.clues)
   finger = if honest == 0 {
     "the finger is spent"
   } else if honest == state.placements.size {

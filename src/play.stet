@@ -6,6 +6,7 @@ import ./commands
 import ./duel { Duel, Rules }
 import ./ending { Side }
 import ./gremlin
+import ./hints
 import ./mechanic
 import ./messages
 import ./tube { Arc }
@@ -28,7 +29,7 @@ pub fn run(rules: Rules, side: Side) {
 fn play_mechanic(edit player: Player, edit state: Duel) -> List<Int>? {
   Console.print("\n{board.during_play(state)}\n{messages.status(state)}")
   loop {
-    line = try player.ask(state, mechanic_prompt(state))
+    line = try player.ask(state, mechanic_prompt(state), open_dip: none)
     match commands.parse_move(line) {
       some(:dip(arc)) => dip_against_computer(edit state, arc)
       some(:patch(patches)) => {
@@ -72,7 +73,7 @@ fn play_gremlin(edit player: Player, edit state: Duel) -> List<Int>? {
     Console.print("\n{board.with_open_dip(state, arc)}\n{messages.status(state)}")
     prompt = "The mechanic dips {messages.arc_name(arc)}. How many streams does it see?"
     loop {
-      line = try player.ask(state, prompt)
+      line = try player.ask(state, prompt, open_dip: arc)
       if record_answer(edit state, arc, line) { break }
     }
   }
@@ -99,8 +100,9 @@ fn record_answer(edit state: Duel, arc: Arc, line: Str) -> Bool {
 }
 
 // Prompts until the player types something other than a request for help. Returns it trimmed and
-// in lower case, or none if the player quits or the input ends.
-fn Player.ask(edit self, state: Duel, prompt: Str) -> Text? {
+// in lower case, or none if the player quits or the input ends. `open_dip` is what a gremlin has
+// to answer.
+fn Player.ask(edit self, state: Duel, prompt: Str, open_dip: Arc?) -> Text? {
   loop {
     Console.print(prompt)
     line = (try @input.read_line()).utf8_lossy().trim().lower_ascii()
@@ -108,6 +110,14 @@ fn Player.ask(edit self, state: Duel, prompt: Str) -> Text? {
       "" => {}
       "quit" => return none
       "help" => Console.print(messages.help(state.rules, @side))
+      "list" => Console.print(hints.placements(state))
+      "hint" => Console.print(
+        if open_dip is some(arc) {
+          hints.for_gremlin(state, arc)
+        } else {
+          hints.for_mechanic(state)
+        }
+      )
       else => return line
     }
   }

@@ -1,0 +1,49 @@
+// Advice for a player who asks for it.
+import ./clues { Clue }
+import ./duel { Duel }
+import ./gremlin
+import ./mechanic
+import ./messages
+import ./tube { Arc }
+
+const placements_per_line = 6
+
+pub fn for_mechanic(state: Duel) -> Text {
+  if mechanic.next_dip(state) is some(arc) {
+    return if arc.first == arc.last {
+      "Try dip {arc.first}."
+    } else {
+      "Try dip {arc.first} {arc.last}."
+    }
+  }
+
+  patches = messages.section_list(mechanic.choose_patches(state))
+  if mechanic.can_win_now(state) { "Patch {patches}." } else { "It's too late, but try {patches}." }
+}
+
+// Lists the possible answers. Keeping the most placements isn't always the way to win.
+pub fn for_gremlin(state: Duel, arc: Arc) -> Text {
+  var lines = List<Text>()
+  for streams in 0..=state.rules.leaks {
+    (remaining, honest) = gremlin.room_left(state, Clue { arc, streams })
+    if remaining == 0 { continue }
+    kept = remaining.with_noun("placement", "placements")
+    lines.push("Say {streams} to keep {kept}, {honest} with your finger still free.")
+  }
+
+  lines.join("\n")
+}
+
+pub fn placements(state: Duel) -> Text {
+  entries = state.placements.sorted().map(leaks => {
+    sections = leaks.map(leak => "{leak}").join("+")
+    if clues.covered_dip(leaks, state.clues) is none { sections } else { "({sections})" }
+  })
+
+  var text = "The leaks could be in these sections. Brackets mean that the finger is spent."
+  for line in entries.chunks(placements_per_line) {
+    text.add("\n{line.map(entry => entry.pad_start(12)).join("")}")
+  }
+
+  text
+}
