@@ -132,3 +132,71 @@ test "any bytes at all end in an explanation" (input: List<u8>, side: Side) with
 test "an unknown level is refused" with scenarios {
   with_tool(() => { expect run_command("--level brutal").exit_code == 2 })
 }
+
+type Section = Int where 1 <= it <= 16
+type Streams = Int where 0 <= it <= 2
+
+// The marks on a row of the medium level's board, one for each section.
+fn marks(row: Str) -> List<Text> { row[7..55].words().map(mark => "{mark}") }
+
+// Checks the last board as a player would, from what's printed alone.
+fn expect_ending_to_add_up(output: Str, answers: [Int]) {
+  lines = output.lines()
+  top = lines.find_last_where(line => line.starts_with("section ")) else panic("no board")
+  leaks = marks(lines[top + 1 + answers.size])
+  patches = marks(lines[top + 2 + answers.size])
+  expect leaks.count(mark => mark == "*") == 2
+
+  var fingers = 0
+  for dip, streams in answers {
+    row = marks(lines[top + 1 + dip])
+    for at, mark in row {
+      if mark != "." { expect (leaks[at] == "*") == (mark != "~") }
+    }
+
+    expect row.count(mark => mark == "o") == streams
+    fingers += row.count(mark => mark == "X")
+  }
+
+  expect fingers == Int(not output.contains("never used its finger"))
+  is_flat = any at in 0..16 { leaks[at] == "*" and patches[at] != "#" }
+  expect output.ends_with(if is_flat { "The gremlin wins!\n" } else { "The mechanic wins!\n" })
+}
+
+// Reads the answers from the lines that begin with `prefix`, each of which ends with one.
+fn printed_answers(lines: [Str], prefix: Str) -> List<Int> {
+  lines.filter(line => line.starts_with(prefix)).map(line => {
+    words = line.words().list()
+    count = words[words.size - 2]
+    if count == "no" { 0 } else { count.to_int() else panic("no answer in {line}") }
+  })
+}
+
+test "whatever a mechanic does, the printed ending explains the printed answers" (
+  dips: List<(Section, Section)>,
+  patches: [Section; 3],
+) with scenarios {
+  moves = dips.map(((first, last)) => "dip {first} {last}\n").join("")
+  with_tool(() => {
+    output = play_game("--level medium", "{moves}patch {patches[0]} {patches[1]} {patches[2]}\n")
+    expect_ending_to_add_up(output, printed_answers(output.lines(), "You dip "))
+  })
+}
+
+test "whatever a gremlin says, the printed ending explains the answers that were accepted" (
+  tries: List<Streams>,
+) with scenarios {
+  // One of 0, 1 and 2 is always possible, so the padding finishes the duel.
+  said = tries.map(streams => Int(streams)) + List.filled_by(21, turn => turn % 3)
+  with_tool(() => {
+    input = said.map(streams => "{streams}\n").join("")
+    output = play_game("--level medium --side gremlin", input)
+    replies = output.split_text("does it see?\n").list()
+    var accepted = List<Int>()
+    for turn, reply in replies[1..] {
+      if not reply.starts_with("Impossible!") { accepted.push(said[turn]) }
+    }
+
+    expect_ending_to_add_up(output, accepted)
+  })
+}

@@ -1,11 +1,24 @@
 #!/bin/sh
-# Plays the built program, $PROGRAM, at its largest level.
+# Plays the built program, $PROGRAM, on each side of its largest level.
 set -eu
 
-printf '1 8\n9 16\n17 4\n5 12\npatch 1 2 3 4 5\n' | "$PROGRAM" --level hard > out
-grep -q '^1,140 placements fit' out
-grep -q '^The leaks were in sections' out
-tail -n 1 out | grep -q 'The gremlin wins!$'
+# The mechanic asks for a hint and follows it, in a new run for each move, and must win.
+: > moves
+for _ in $(seq 11); do
+  { cat moves; echo hint; } | "$PROGRAM" --level hard > out
+  sed -n 's/^Try \(dip .*\)\.$/\1/p' out >> moves
+done
+{ cat moves; echo hint; } | "$PROGRAM" --level hard > out
+sed -n 's/^Patch sections/patch/p' out | sed 's/ and / /; s/\.$//' >> moves
+{ echo list; cat moves; } | "$PROGRAM" --level hard > mechanic
+grep -q '^1,140 placements fit' mechanic
+tail -n 1 mechanic | grep -q 'The mechanic wins!$'
+
+# The gremlin tries each answer in turn, until the duel is over.
+for _ in $(seq 9); do printf 'hint\n0\n1\n2\n3\n'; done > answers
+"$PROGRAM" --level hard --side gremlin < answers > gremlin
+grep -q '^The leaks were in sections' gremlin
+tail -n 1 gremlin | grep -q 'wins!$'
 
 # Every line fits a terminal of 80 columns.
-if grep '.\{81\}' out; then exit 1; fi
+if grep '.\{81\}' mechanic gremlin; then exit 1; fi
