@@ -15,3 +15,16 @@
 5. The mechanic wins if no placement that fits has a leak outside the patches, and only then.
 6. Nobody gets more dips or patches than the level gives, or dips more than the bucket holds.
 7. I can win every level, on either side.
+
+## Other rules
+- A section has at most one leak.
+- Of answers that leave equally many placements, the computer gremlin picks the one that leaves the
+  most with its finger still free, and then the one with the fewest streams.
+- Neither computer player is random, so a level is a puzzle that plays the same way each time.
+- A human gremlin never says when the finger was used. The program works that out at the end, and
+  says so if the leaks that it shows need no cover-up.
+- The mechanic may patch before the dips run out, and needn't use every patch. A section that's
+  named twice takes one patch.
+- The computer mechanic patches as soon as that's sure to win.
+- Quitting, or the end of the input, still shows an explanation, but nobody wins.
+- The exit code is 0 whoever wins, and 2 for a wrong option.
