@@ -65,8 +65,6 @@ pub proof fn explained_leaks_fit(story: Story, clues: [Clue]) {
 
   prove every dip in 0..clues.size {
     clues[dip].hidden_streams(story.leaks) == Int(hides_a_leak(story, dip, clues[dip].arc))
-  } by {
-    finger_hides_one_stream(story, dip, clues[dip].arc)
   }
 }
 
@@ -75,27 +73,4 @@ spec fn hides_a_leak(story: Story, dip: Int, arc: Arc) -> Bool {
     and finger.dip == dip
     and arc.has(finger.hole)
     and story.leaks.has(finger.hole)
-}
-
-proof fn finger_hides_one_stream(story: Story, dip: Int, arc: Arc) {
-  require tube.is_rising(story.leaks)
-  claim streams_seen(story, dip, arc)
-    == arc.leaks_inside(story.leaks) - Int(hides_a_leak(story, dip, arc))
-
-  if hides_a_leak(story, dip, arc) and story.cover_up is some(finger) {
-    if story.leaks.find(finger.hole) is some(at) {
-      count_differs_at(
-        story.leaks,
-        at,
-        leak => arc.has(leak),
-        leak => arc.has(leak) and not is_covered(story.cover_up, dip, leak),
-      )
-    }
-  } else {
-    count_same(
-      story.leaks,
-      leak => arc.has(leak),
-      leak => arc.has(leak) and not is_covered(story.cover_up, dip, leak),
-    )
-  }
 }

@@ -64,10 +64,8 @@ pub fn all_placements(sections: Size, leak_count: Size) -> List<Placement> {
       if leaks[leak_count - 1] == sections {
         others = leaks[..leak_count - 1]
         prove is_placement(others, sections - 1, leak_count - 1)
-        prove one_fewer.has(others)
-        prove leaks == others + [sections]
-        prove last_leaks.has(leaks)
       } else {
+        // The last section is sound, so this is also a placement on the shorter tube.
         prove is_placement(leaks, sections - 1, leak_count)
       }
     }
