@@ -30,8 +30,10 @@ pub spec fn is_possible(leaks: [Int], rules: Rules, answers: [Clue]) -> Bool {
   is_placement(leaks, rules.sections, rules.leaks) and fits(leaks, answers)
 }
 
-spec fn fits_bucket(arc: Arc, rules: Rules) -> Bool {
-  arc.is_on_tube(rules.sections) and arc.width(rules.sections) <= rules.bucket
+pub spec fn fits_bucket(arc: Arc, rules: Rules) -> Bool {
+  1 <= arc.first <= rules.sections
+    and 1 <= arc.last <= rules.sections
+    and tube.count_under_water(arc, rules.sections) <= rules.bucket
 }
 
 pub fn Duel.new(rules: Rules) -> Duel {

@@ -4,7 +4,27 @@
 // which is between the highest section and section 1.
 pub data Arc { first: Int, last: Int }
 
+// How far it is from one section to another, counting up around the ring.
+spec fn steps_around(from: Int, to: Int, sections: Int) -> Int {
+  if sections > 0 { (to - from).floor_mod(sections) } else { 0 }
+}
+
+// A dip takes in the sections that you meet on a walk from its first to its last.
+spec fn is_under_water(section: Int, arc: Arc, sections: Int) -> Bool {
+  steps_around(arc.first, section, sections) <= steps_around(arc.first, arc.last, sections)
+}
+
+pub spec fn count_under_water(arc: Arc, sections: Int) -> Int {
+  range_list(1, sections + 1).count(section => is_under_water(section, arc, sections))
+}
+
 pub fn Arc.has(self, section: Int) -> Bool {
+  claim every sections: Size {
+    if @is_on_tube(sections) and 1 <= section <= sections {
+      result == is_under_water(section, self, sections)
+    }
+  }
+
   if @first <= @last { @first <= section <= @last } else { section >= @first or section <= @last }
 }
 
@@ -14,8 +34,27 @@ pub fn Arc.is_on_tube(self, sections: Size) -> Bool {
 
 pub fn Arc.width(self, sections: Size) -> Int {
   require @is_on_tube(sections)
+  claim result == count_under_water(self, sections)
 
+  proof count_under_water_up_to(self, sections, sections)
   if @first <= @last { @last - @first + 1 } else { sections - @first + 1 + @last }
+}
+
+// Counts one more section at a time, up to section `top`.
+proof fn count_under_water_up_to(arc: Arc, sections: Size, top: Size) {
+  require arc.is_on_tube(sections), top <= sections
+  decreases top
+  claim range_list(1, top + 1).count(section => is_under_water(section, arc, sections))
+    == if arc.first <= arc.last {
+      max(min(top, arc.last) - arc.first + 1, 0)
+    } else {
+      min(top, arc.last) + max(top - arc.first + 1, 0)
+    }
+
+  if top > 0 {
+    count_under_water_up_to(arc, sections, top - 1)
+    prove is_under_water(top, arc, sections) == arc.has(top)
+  }
 }
 
 // Returns the number of streams of bubbles when the arc is dipped and no hole is covered.
