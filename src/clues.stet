@@ -24,6 +24,16 @@ pub spec fn explains(story: Story, clues: [Clue]) -> Bool {
   every dip, clue in clues { clue.streams == streams_seen(story, dip, clue.arc) }
 }
 
+// A cover-up is only told of if it hid something: the dip was made, and the finger was on a leak
+// that was under water.
+pub spec fn is_cover_up_real(story: Story, clues: [Clue]) -> Bool {
+  if story.cover_up is some(finger) {
+    finger.dip < clues.size and hides_a_leak(story, finger.dip, clues[finger.dip].arc)
+  } else {
+    true
+  }
+}
+
 // Returns how many streams the answer left out. It's negative if the answer made some up.
 fn Clue.hidden_streams(self, leaks: [Int]) -> Int { @arc.leaks_inside(leaks) - @streams }
 
@@ -46,11 +56,7 @@ pub fn fits(leaks: [Int], clues: [Clue]) -> Bool {
 pub fn story_for(leaks: Placement, clues: [Clue]) -> Story {
   claim result.leaks == leaks
   claim if tube.is_rising(leaks) and fits(leaks, clues) { explains(result, clues) }
-
-  // A cover-up is only told of if it hid something.
-  claim if result.cover_up is some(finger) {
-    finger.dip < clues.size and leaks.has(finger.hole) and clues[finger.dip].arc.has(finger.hole)
-  }
+  claim is_cover_up_real(result, clues)
 
   dip = covered_dip(leaks, clues) else return Story { leaks, cover_up: none }
   hole = leaks.first_where(leak => clues[dip].arc.has(leak))

@@ -7,6 +7,7 @@ pub type Side = mechanic | gremlin
 pub data Ending { winner: Side, story: Story }
 pub type BadPatches = too_many | off_the_tube
 
+// A finger that hid nothing is allowed here, so that the mechanic has to beat those stories too.
 spec fn is_credible(story: Story, state: Duel) -> Bool {
   is_placement(story.leaks, state.rules.sections, state.rules.leaks)
     and explains(story, state.clues)
@@ -17,6 +18,8 @@ spec fn are_allowed(patches: [Int], rules: Rules) -> Bool {
 }
 
 pub fn check_patches(rules: Rules, patches: [Int]) {
+  claim succeeds == are_allowed(patches, rules)
+
   if patches.size > rules.patches { fail BadPatches.too_many }
   if not patches.all(patch => 1 <= patch <= rules.sections) { fail BadPatches.off_the_tube }
 }
@@ -25,6 +28,7 @@ pub fn check_patches(rules: Rules, patches: [Int]) {
 pub fn settle(state: Duel, patches: [Int]) -> Ending {
   claim succeeds == are_allowed(patches, state.rules)
   claim if succeeds { is_credible(result.story, state) }
+  claim if succeeds { clues.is_cover_up_real(result.story, state.clues) }
 
   // The gremlin only wins by showing a leak that has no patch.
   claim if succeeds and result.winner == :gremlin {

@@ -23,3 +23,9 @@ test "patches are limited, and go on the tube" {
   expect settle(state, [1, 2, 3, 4]) fails :too_many
   expect settle(state, [each(0, 7)]) fails :off_the_tube
 }
+
+test "the finger is on the leak that was under water, which needn't be the first" {
+  state = duel_after(small_rules, [clue(1, 1, 1), clue(2, 3, 0), clue(4, 6, 0)])
+  expect settle(state, [1, 2, 3]).story
+    == Story { leaks: [1, 4], cover_up: CoverUp { dip: 2, hole: 4 } }
+}
