@@ -45,7 +45,15 @@ pub fn Duel.new(rules: Rules) -> Duel {
 pub fn Duel.dips_left(self) -> Int { @rules.dips - @clues.size }
 
 // Returns the sections that leak in some placement, in rising order.
-pub fn Duel.suspects(self) -> List<Int> { tube.leaky_sections(@placements) }
+pub fn Duel.suspects(self) -> List<Int> {
+  claim tube.is_rising(result)
+  claim every section: Int {
+    result.has(section)
+      == any leaks: Placement { is_possible(leaks, @rules, @clues) and leaks.has(section) }
+  }
+
+  tube.leaky_sections(@placements)
+}
 
 // Returns the placements that would still fit after this answer.
 pub fn Duel.placements_after(self, clue: Clue) -> List<Placement> {

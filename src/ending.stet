@@ -8,13 +8,28 @@ pub data Ending { winner: Side, story: Story }
 pub type BadPatches = too_many | off_the_tube
 
 // A finger that hid nothing is allowed here, so that the mechanic has to beat those stories too.
-spec fn is_credible(story: Story, state: Duel) -> Bool {
+pub spec fn is_credible(story: Story, state: Duel) -> Bool {
   is_placement(story.leaks, state.rules.sections, state.rules.leaks)
     and explains(story, state.clues)
 }
 
-spec fn are_allowed(patches: [Int], rules: Rules) -> Bool {
+pub spec fn are_allowed(patches: [Int], rules: Rules) -> Bool {
   patches.size <= rules.patches and every patch in patches { 1 <= patch <= rules.sections }
+}
+
+// No story at all would leave the tire flat.
+pub spec fn are_sure_to_win(patches: [Int], state: Duel) -> Bool {
+  every story: Story {
+    if is_credible(story, state) {
+      every leak in story.leaks { patches.has(leak) }
+    }
+  }
+}
+
+pub spec fn is_cornered(state: Duel) -> Bool {
+  any patches: List<Int> {
+    are_allowed(patches, state.rules) and are_sure_to_win(patches, state)
+  }
 }
 
 pub fn check_patches(rules: Rules, patches: [Int]) {
@@ -35,13 +50,8 @@ pub fn settle(state: Duel, patches: [Int]) -> Ending {
     any leak in result.story.leaks { not patches.has(leak) }
   }
 
-  // The mechanic only wins if no story at all would leave the tire flat.
-  claim if succeeds and result.winner == :mechanic {
-    every story: Story {
-      if is_credible(story, state) {
-        every leak in story.leaks { patches.has(leak) }
-      }
-    }
+  claim if succeeds {
+    (result.winner == :mechanic) == are_sure_to_win(patches, state)
   }
 
   check_patches(state.rules, patches)
@@ -57,4 +67,18 @@ pub fn settle(state: Duel, patches: [Int]) -> Ending {
   }
 
   Ending { winner: :mechanic, story: clues.story_for(state.placements[0], state.clues) }
+}
+
+// Patches are sure to win exactly when they cover every suspect.
+pub proof fn suspects_need_patches(patches: [Int], state: Duel) {
+  claim are_sure_to_win(patches, state)
+    == every suspect in state.suspects() { patches.has(suspect) }
+
+  prove every story: Story {
+    if is_credible(story, state) { state.placements.has(story.leaks) }
+  } by {
+    if is_credible(story, state) { clues.explained_leaks_fit(story, state.clues) }
+  }
+
+  prove every leaks in state.placements { is_credible(clues.story_for(leaks, state.clues), state) }
 }

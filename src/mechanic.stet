@@ -1,15 +1,41 @@
 // The computer mechanic. It only looks one dip ahead, so a cunning gremlin can beat it.
 import ./clues { Clue }
 import ./duel { Duel, Rules }
+import ./ending { are_allowed, are_sure_to_win, is_cornered }
 import ./tube { Arc }
 
 // Returns true if there are enough patches for every suspect.
-pub fn can_win_now(state: Duel) -> Bool { state.suspects().size <= state.rules.patches }
+pub fn can_win_now(state: Duel) -> Bool {
+  claim result == is_cornered(state)
+
+  suspects = state.suspects()
+  proof ending.suspects_need_patches(suspects, state)
+  prove every patches: List<Int> {
+    if are_sure_to_win(patches, state) { suspects.size <= patches.size }
+  } by {
+    ending.suspects_need_patches(patches, state)
+    if are_sure_to_win(patches, state) { pigeonhole(suspects, section => section, patches) }
+  }
+
+  suspects.size <= state.rules.patches
+}
 
 // Returns the dip whose worst answer leaves the least work, and so on down its other answers.
 // Returns none when it's time to patch.
 pub fn next_dip(state: Duel) -> Arc? {
+  claim if is_cornered(state) { result is none }
+
+  // It doesn't give up early, so long as there's a patch for each leak.
+  claim if result is none and state.rules.leaks <= state.rules.patches {
+    is_cornered(state) or state.clues.size == state.rules.dips
+  }
+
+  claim if result is some(arc) {
+    state.clues.size < state.rules.dips and duel.fits_bucket(arc, state.rules)
+  }
+
   if state.dips_left() == 0 or can_win_now(state) { return none }
+  proof if state.rules.leaks <= state.rules.patches { some_dip_helps(state) }
   all_dips(state.rules)
     .filter(arc => tells_placements_apart(state, arc))
     .min_by(arc => work_by_answer(state, arc).sorted().reversed())
@@ -17,17 +43,40 @@ pub fn next_dip(state: Duel) -> Arc? {
 
 // Returns the suspects that leak in the most placements, in rising order.
 pub fn choose_patches(state: Duel) -> List<Int> {
-  state.suspects()
-    .sorted_by(section => -state.placements.count(leaks => leaks.has(section)))
-    .first_items(state.rules.patches)
-    .sorted()
+  claim are_allowed(result, state.rules)
+  claim if is_cornered(state) { are_sure_to_win(result, state) }
+
+  likeliest_first =
+    state.suspects().sorted_by(section => -state.placements.count(leaks => leaks.has(section)))
+  patches = likeliest_first.first_items(state.rules.patches).sorted()
+  prove if can_win_now(state) {
+    every suspect in state.suspects() { patches.has(suspect) }
+  }
+
+  proof ending.suspects_need_patches(patches, state)
+  patches
 }
 
 fn all_dips(rules: Rules) -> List<Arc> {
+  claim every arc in result { duel.fits_bucket(arc, rules) }
+  claim every section in 1..=rules.sections { result.has(Arc { first: section, last: section }) }
+
   var arcs = List<Arc>()
   for width in 1..=rules.bucket {
+    invariant every arc in arcs { duel.fits_bucket(arc, rules) }
+    invariant every section in 1..=rules.sections {
+      if width > 1 { arcs.has(Arc { first: section, last: section }) }
+    }
+
     for first in 1..=rules.sections {
-      arcs.push(Arc { first, last: (first + width - 2) % rules.sections + 1 })
+      invariant every arc in arcs { duel.fits_bucket(arc, rules) }
+      invariant every section in 1..=rules.sections {
+        if width > 1 or section < first { arcs.has(Arc { first: section, last: section }) }
+      }
+
+      dip = Arc { first, last: (first + width - 2) % rules.sections + 1 }
+      prove dip.width(rules.sections) == width
+      arcs.push(dip)
     }
   }
 
@@ -39,6 +88,24 @@ fn all_dips(rules: Rules) -> List<Arc> {
 fn tells_placements_apart(state: Duel, arc: Arc) -> Bool {
   in_first = arc.leaks_inside(state.placements[0])
   state.placements.any(leaks => arc.leaks_inside(leaks) != in_first)
+}
+
+// With more suspects than leaks, one of them is sound in the first placement. Dip just that one.
+proof fn some_dip_helps(state: Duel) {
+  require state.suspects().size > state.rules.leaks
+  claim any arc in all_dips(state.rules) { tells_placements_apart(state, arc) }
+
+  suspects = state.suspects()
+  first = state.placements[0]
+  if suspects.first_where(section => not first.has(section)) is some(section) {
+    arc = Arc { first: section, last: section }
+    prove arc.leaks_inside(first) == 0
+    prove any leaks in state.placements { leaks.has(section) }
+    prove all_dips(state.rules).has(arc)
+    prove tells_placements_apart(state, arc)
+  } else {
+    pigeonhole(suspects, section => section, first)
+  }
 }
 
 fn work_by_answer(state: Duel, arc: Arc) -> List<Int> {

@@ -115,7 +115,19 @@ pub fn all_placements(sections: Size, leak_count: Size) -> List<Placement> {
 
 // Returns the sections that leak in any of the placements, in rising order.
 pub fn leaky_sections(placements: [Placement]) -> List<Int> {
+  claim is_rising(result)
+  claim every section: Int {
+    result.has(section) == any leaks in placements { leaks.has(section) }
+  }
+
   var sections = Set<Int>()
-  for leaks in placements { sections.extend(leaks) }
+  for at, leaks in placements {
+    invariant every section: Int {
+      sections.has(section) == any earlier in placements[..at] { earlier.has(section) }
+    }
+
+    sections.extend(leaks)
+  }
+
   sections.keys().sorted()
 }
