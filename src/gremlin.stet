@@ -3,14 +3,20 @@ import ./clues { Clue }
 import ./duel { Duel }
 import ./tube { Arc }
 
+// No other answer to the same dip would leave more placements.
+pub spec fn leaves_the_most(clue: Clue, state: Duel) -> Bool {
+  every streams: Size {
+    state.placements_after(Clue { arc: clue.arc, streams }).size
+      <= state.placements_after(clue).size
+  }
+}
+
 // Returns the answer that leaves the most placements. Of those that tie, it's the one that leaves
 // the most with the finger still free, and then the one with the fewest streams.
 pub fn answer(state: Duel, arc: Arc) -> Clue {
   claim result.arc == arc
   claim state.placements_after(result).size > 0
-  claim every streams: Size {
-    state.placements_after(Clue { arc, streams }).size <= state.placements_after(result).size
-  }
+  claim leaves_the_most(result, state)
 
   // The truth about any placement is a possible answer, so the best answer is possible too.
   spec truth = Clue { arc, streams: arc.leaks_inside(state.placements[0]) }

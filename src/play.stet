@@ -9,12 +9,47 @@ import ./gremlin
 import ./hints
 import ./mechanic
 import ./messages
-import ./tube { Arc }
+import ./tube { Arc, Placement }
+
+const cornered_prompt = "The gremlin is cornered! Where do you patch?"
 
 // The player's side, and where the player's lines come from.
 type Player { side: Side, input: io.Reader }
 
+spec fn has_every_answer(state: Duel) -> Bool {
+  every Duel.record(recorded, _) returned _ { recorded.clues.is_prefix_of(state.clues) }
+}
+
 pub fn run(rules: Rules, side: Side) {
+  // There's one duel, under these rules, and no answer is ever taken back.
+  claim before Duel.record(state, _) { state.rules == rules and has_every_answer(state) }
+
+  // Against a player, every answer that counts is one that leaves the most placements.
+  claim before Duel.record(state, clue) {
+    if side == :mechanic { gremlin.leaves_the_most(clue, state) }
+  }
+
+  // The game ends with an explanation, and one that's true to the answers.
+  claim if succeeds { messages.explanation called }
+  claim before messages.explanation(state, story, patches) {
+    state.rules == rules
+      and has_every_answer(state)
+      and ending.is_credible(story, state)
+      and clues.is_cover_up_real(story, state.clues)
+      and ending.are_allowed(patches, rules)
+  }
+
+  // The verdict is about the leaks and the patches that were just shown.
+  claim before messages.verdict(winner, story, patches) {
+    any messages.explanation(state, shown_story, shown_patches) returned _ {
+      story == shown_story
+        and patches == shown_patches
+        and (winner == :mechanic) == ending.are_sure_to_win(patches, state)
+        and (winner == :gremlin) == any leak in story.leaks { not patches.has(leak) }
+        and if side == :gremlin { (winner == :mechanic) == ending.is_cornered(state) }
+    }
+  }
+
   var player = Player { side, input: io.stdin() }, state = Duel.new(rules)
   Console.print("{messages.introduction(rules)}\n\n{messages.help(rules, side)}")
   patches = match side {
@@ -46,8 +81,10 @@ fn play_mechanic(edit player: Player, edit state: Duel) -> List<Int>? {
 }
 
 fn mechanic_prompt(state: Duel) -> Str {
+  claim (result == cornered_prompt) == ending.is_cornered(state)
+
   if mechanic.can_win_now(state) {
-    "The gremlin is cornered! Where do you patch?"
+    cornered_prompt
   } else if state.dips_left() == 0 {
     "The bucket is dry. Where do you patch?"
   } else {
@@ -56,6 +93,13 @@ fn mechanic_prompt(state: Duel) -> Str {
 }
 
 fn dip_against_computer(edit state: Duel, arc: Arc) {
+  claim state.rules == old state.rules
+  claim if (old state).clues.size < state.rules.dips and duel.fits_bucket(arc, state.rules) {
+    state.clues == old state.clues + [gremlin.answer(old state, arc)]
+  } else {
+    identical(state, old state)
+  }
+
   state.check_dip(arc) catch reason {
     Console.print(messages.refusal(reason, state.rules))
     return
@@ -86,6 +130,17 @@ fn play_gremlin(edit player: Player, edit state: Duel) -> List<Int>? {
 
 // Returns false, after saying why, if the answer is refused.
 fn record_answer(edit state: Duel, arc: Arc, line: Str) -> Bool {
+  proved require state.clues.size < state.rules.dips, duel.fits_bucket(arc, state.rules)
+  claim state.rules == old state.rules
+  claim if not result { identical(state, old state) }
+  claim if commands.parse_streams(line) is some(streams) {
+    answers = old state.clues + [Clue { arc, streams }]
+    result == any leaks: Placement { duel.is_possible(leaks, state.rules, answers) }
+      and if result { state.clues == answers }
+  } else {
+    not result
+  }
+
   streams = commands.parse_streams(line) else {
     Console.print("I didn't understand that. Try a number, such as 0 or 1, or help.")
     return false
