@@ -2,9 +2,10 @@
 import ./clues { Clue, fits }
 import ./tube { Arc, Placement, is_placement }
 
-// `bucket` is the most sections that one dip can put under water.
+// `bucket` is the most sections that one dip can put under water. There's a patch for each leak,
+// or the mechanic could never win.
 pub data Rules { sections: Size, leaks: Size, bucket: Size, dips: u16, patches: Size }
-  where 1 <= leaks <= sections, 1 <= bucket <= sections
+  where 1 <= leaks <= sections, 1 <= bucket <= sections, leaks <= patches
 
 pub type Refusal = no_dips_left | off_the_tube | too_wide | impossible_answer
 
@@ -46,12 +47,13 @@ pub fn Duel.dips_left(self) -> Int { @rules.dips - @clues.size }
 
 // Returns the sections that leak in some placement, in rising order.
 pub fn Duel.suspects(self) -> List<Int> {
-  claim tube.is_rising(result)
+  claim tube.is_rising(result) and not result.is_empty()
   claim every section: Int {
     result.has(section)
       == any leaks: Placement { is_possible(leaks, @rules, @clues) and leaks.has(section) }
   }
 
+  prove @placements[0].has(@placements[0][0])
   tube.leaky_sections(@placements)
 }
 

@@ -12,6 +12,10 @@ data Options {
 Options is cli.Cli { side as "-s --side", level as "-l --level" }
 
 fn main() -> u8 {
+  // The other claims say nothing of a game that crashes. Listing the placements recurses once for
+  // each section, and the computer mechanic's score is a sum over them. Both are tiny in a level.
+  claim never panics except ["deep recursion", prelude.Slice.sum]
+
   options = cli.read<Options>("puncture") catch e { return cli.report(e) }
   play.run(options.level.rules(options.side), options.side)
   0

@@ -23,19 +23,11 @@ pub fn can_win_now(state: Duel) -> Bool {
 // Returns the dip whose worst answer leaves the least work, and so on down its other answers.
 // Returns none when it's time to patch.
 pub fn next_dip(state: Duel) -> Arc? {
-  claim if is_cornered(state) { result is none }
-
-  // It doesn't give up early, so long as there's a patch for each leak.
-  claim if result is none and state.rules.leaks <= state.rules.patches {
-    is_cornered(state) or state.clues.size == state.rules.dips
-  }
-
-  claim if result is some(arc) {
-    state.clues.size < state.rules.dips and duel.fits_bucket(arc, state.rules)
-  }
+  claim (result is none) == (is_cornered(state) or state.clues.size == state.rules.dips)
+  claim if result is some(arc) { duel.fits_bucket(arc, state.rules) }
 
   if state.dips_left() == 0 or can_win_now(state) { return none }
-  proof if state.rules.leaks <= state.rules.patches { some_dip_helps(state) }
+  proof some_dip_helps(state)
   all_dips(state.rules)
     .filter(arc => tells_placements_apart(state, arc))
     .min_by(arc => work_by_answer(state, arc).sorted().reversed())
@@ -43,7 +35,7 @@ pub fn next_dip(state: Duel) -> Arc? {
 
 // Returns the suspects that leak in the most placements, in rising order.
 pub fn choose_patches(state: Duel) -> List<Int> {
-  claim are_allowed(result, state.rules)
+  claim are_allowed(result, state.rules) and not result.is_empty()
   claim if is_cornered(state) { are_sure_to_win(result, state) }
 
   likeliest_first =

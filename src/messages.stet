@@ -80,6 +80,8 @@ pub fn bad_patches(reason: BadPatches, rules: Rules) -> Text {
 }
 
 pub fn explanation(state: Duel, story: Story, patches: [Int]) -> Text {
+  proved require not story.leaks.is_empty()
+
   leaks = if story.leaks.size == 1 { "The leak was" } else { "The leaks were" }
   cover_up = if story.cover_up is some(finger) {
     "In dip {finger.dip + 1}, the gremlin held its finger over section {finger.hole} (X)."
@@ -91,6 +93,10 @@ pub fn explanation(state: Duel, story: Story, patches: [Int]) -> Text {
 }
 
 pub fn verdict(winner: Side, story: Story, patches: [Int]) -> Text {
+  proved require if winner == :gremlin {
+    any leak in story.leaks { not patches.has(leak) }
+  }
+
   match winner {
     :mechanic => "The tube holds. The mechanic wins!"
     :gremlin => {
@@ -100,8 +106,10 @@ pub fn verdict(winner: Side, story: Story, patches: [Int]) -> Text {
   }
 }
 
-// Writes "section 3" or "sections 3, 5 and 9". There has to be at least one.
+// Writes "section 3" or "sections 3, 5 and 9".
 pub fn section_list(sections: [Int]) -> Text {
+  proved require not sections.is_empty()
+
   last = sections.last() else panic("there's a section to name")
   if sections.size == 1 { return "section {last}" }
   others = sections[..sections.size - 1].map(section => "{section}")
