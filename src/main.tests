@@ -1,5 +1,6 @@
 // These tests play whole games through the real main, on a simulated machine.
 import server/scenarios { becomes_true, run_command, start_command }
+import ./referee
 
 fn with_tool(scene: fn()) { scenarios.run(main, autostart: false, scene) }
 
@@ -199,4 +200,42 @@ test "whatever a gremlin says, the printed ending explains the answers that were
 
     expect_ending_to_add_up(output, accepted)
   })
+}
+
+// Plays a game under the referee's eye, and returns it. With no patches, the mechanic walks away.
+fn referee_mechanic(level: referee.Level, dips: [(Int, Int)], patches: [Int]) -> Text {
+  var input = dips.map(((first, last)) => "dip {first} {last}\n").join("")
+  if not patches.is_empty() {
+    input.add("patch {patches.map(patch => "{patch}").join(" ")}\n")
+  }
+
+  output = play_game("--level {level.name}", input)
+  referee.check_mechanic_game(level, dips, patches, output)
+  output
+}
+
+test "with two leaks, the ending names the one under the finger, and the one with no patch"
+    with scenarios {
+  with_tool(() => {
+    expect referee_mechanic(:medium, [(5, 10), (8, 12), (2, 5)], [1, 16]).ends_with("""
+      The leaks were in sections 1 and 2.
+      In dip 3, the gremlin held its finger over section 2 (X).
+      Pssss... air escapes from section 2. The gremlin wins!
+
+      """)
+  })
+}
+
+// These reach one past the ends of the longest tube, and one past the widest bucket.
+type Start = Int where 0 <= it <= 21
+type Width = Int where 1 <= it <= 9
+
+test "on any level, the referee agrees with every line that a mechanic is shown" (
+  level: referee.Level,
+  moves: List<(Start, Width)>,
+  spots: List<Start>,
+) with scenarios {
+  dips = moves.map(((first, width)) => (Int(first), (first + width - 2) % level.sections + 1))
+  patches = spots.first_items(level.patches).map(spot => spot % level.sections + 1)
+  with_tool(() => { _ = referee_mechanic(level, dips, patches) })
 }

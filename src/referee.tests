@@ -1,0 +1,227 @@
+// A referee that follows a whole game from what's typed and printed, a line at a time. It's written
+// from README.md and NOTES.md, and imports none of the game, so that it can't share a mistake.
+
+pub table Level | sections: Size | leaks: Size | bucket: Size | patches: Size | your_dips: Size {
+  easy          | 12             | 1           | 6            | 1             | 7
+  medium        | 16             | 2           | 6            | 3             | 9
+  hard          | 20             | 3           | 8            | 5             | 11
+}
+
+data Dip { wet: List<Int>, streams: Int }
+data Candidate { leaks: List<Int>, is_finger_free: Bool }
+
+type Referee {
+  level: Level,
+  dips_left: Int,
+  dips: List<Dip>,
+  candidates: List<Candidate>,
+  unread: Deque<Text>,
+}
+
+// The player typed each of `dips`, and then `patches`, or left if there are none.
+pub fn check_mechanic_game(level: Level, dips: [(Int, Int)], patches: [Int], output: Str) {
+  var referee = Referee.new(level, level.your_dips, output)
+  referee.expect_board()
+  for (first, last) in dips {
+    referee.expect_line(referee.mechanic_prompt())
+    if referee.dip_refusal(first, last) is some(refusal) {
+      referee.expect_line(refusal)
+      continue
+    }
+
+    wet = referee.walk(first, last)
+    streams = referee.best_answer(wet)
+    referee.expect_line("You dip {dip_name(first, last)}: {bubbles(streams)}.")
+    referee.accept(Dip { wet, streams })
+    referee.expect_board()
+  }
+
+  referee.expect_line(referee.mechanic_prompt())
+  referee.expect_ending(patches)
+}
+
+fn Referee.new(level: Level, dips_left: Int, output: Str) -> Referee {
+  var chosen: List<List<Int>> = [[]]
+  for _ in 0..level.leaks {
+    chosen = chosen.flat_map(leaks => {
+      tube(level).filter(next => leaks.all(leak => leak < next)).map(next => leaks + [next])
+    })
+  }
+
+  lines = output.lines()
+  top = lines.find_where(line => line.starts_with("section ")) else panic("no board")
+  var unread = Deque<Text>()
+  for line in lines[top - 1..] { unread.push_back(line) }
+
+  candidates = chosen.map(leaks => Candidate { leaks, is_finger_free: true })
+  Referee { level, dips_left, dips: [], candidates, unread }
+}
+
+fn tube(level: Level) -> List<Int> { List.filled_by(level.sections, index => index + 1) }
+
+fn Referee.walk(self, first: Int, last: Int) -> List<Int> {
+  var wet: List<Int> = [first], section = first
+  while section != last {
+    section = section % @level.sections + 1
+    wet.push(section)
+  }
+
+  wet
+}
+
+fn Referee.dip_refusal(self, first: Int, last: Int) -> Text? {
+  if @dips_left == 0 { return "There are no dips left." }
+  if not (tube(@level).has(first) and tube(@level).has(last)) {
+    return "The sections are numbered from 1 to {@level.sections}."
+  }
+
+  if @walk(first, last).size <= @level.bucket { return none }
+  "The bucket only holds {@level.bucket} sections, counting up from the first you name."
+}
+
+fn Referee.candidates_after(self, dip: Dip) -> List<Candidate> {
+  @candidates.filter_map(candidate => {
+    hidden = candidate.leaks.count(leak => dip.wet.has(leak)) - dip.streams
+    if hidden == 0 { return candidate }
+    if hidden != 1 or not candidate.is_finger_free { return none }
+    Candidate { ..candidate, is_finger_free: false }
+  })
+}
+
+// The most placements, then the most with the finger free, and then the fewest streams.
+fn Referee.best_answer(self, wet: [Int]) -> Int {
+  scores = List.filled_by(wet.size + 1, streams => {
+    left = @candidates_after(Dip { wet, streams })
+    (left.size, left.count(candidate => candidate.is_finger_free), -streams)
+  })
+
+  best = scores.max() else panic("no answers")
+  0 - best.2
+}
+
+fn Referee.accept(edit self, dip: Dip) {
+  @candidates = @candidates_after(dip)
+  expect not @candidates.is_empty()
+  @dips.push(dip)
+  @dips_left -= 1
+}
+
+fn Referee.may_leak(self, section: Int) -> Bool { @candidates.any(each => each.leaks.has(section)) }
+
+fn Referee.must_leak(self, section: Int) -> Bool {
+  @candidates.all(each => each.leaks.has(section))
+}
+
+fn Referee.is_cornered(self) -> Bool {
+  tube(@level).count(section => @may_leak(section)) <= @level.patches
+}
+
+fn Referee.mechanic_prompt(self) -> Text {
+  if @is_cornered() { return "The gremlin is cornered! Where do you patch?" }
+  if @dips_left == 0 { "The bucket is dry. Where do you patch?" } else { "Dip or patch?" }
+}
+
+fn Referee.expect_line(edit self, expected: Str) { expect @unread.pop_front() == "{expected}" }
+
+// Returns the numbers on a line that's still to be read, where the next line is 0.
+fn Referee.numbers_ahead(self, line: Int) -> List<Int> {
+  @unread[line].words().filter_map(word => word.trim_chars(ascii_set(",.")).to_int())
+}
+
+fn Referee.row(self, label: Str, mark: fn(Int) -> Text) -> Text {
+  label.pad_end(7) + tube(@level).map(section => mark(section).pad_start(3)).join("")
+}
+
+fn Referee.marked_row(self, label: Str, marked: [Int], mark: Str) -> Text {
+  @row(label, section => if marked.has(section) { mark } else { "." })
+}
+
+// `finger` is the number of a dip and a hole, or empty.
+fn Referee.expect_dip_rows(edit self, leaks: [Int], finger: [Int]) {
+  @expect_line("")
+  @expect_line(@row("section", section => "{section}"))
+  for at, dip in copy @dips {
+    marks = @row("dip {at + 1}", section => {
+      if not dip.wet.has(section) { return "." }
+      if finger == [at + 1, section] { "X" } else if leaks.has(section) { "o" } else { "~" }
+    })
+
+    @expect_line("{marks}  {bubbles(dip.streams)}")
+  }
+}
+
+fn Referee.expect_board(edit self) {
+  @expect_dip_rows(leaks: [], finger: [])
+  @expect_line(@row("suspect", section => {
+    if @must_leak(section) { "!" } else if @may_leak(section) { "?" } else { "." }
+  }))
+
+  free = @candidates.count(candidate => candidate.is_finger_free)
+  finger = match free {
+    0 => "the finger is spent"
+    _ if free == @candidates.size => "the finger is still free"
+    else => "{free} with the finger still free"
+  }
+
+  fitting = @candidates.size.with_noun("placement fits", "placements fit")
+  @expect_line("{fitting}, {finger}. {@dips_left.with_noun("dip", "dips")} left.")
+}
+
+// Any story will do, so this takes the one that the sentences tell, and replays the dips with it.
+// The board and the verdict have to tell the same one.
+fn Referee.expect_ending(edit self, patches: [Int]) {
+  told = @dips.size + Int(not patches.is_empty()) + 4
+  leaks = @numbers_ahead(told)
+  finger = @numbers_ahead(told + 1)
+  expect @candidates.any(candidate => candidate.leaks == leaks)
+  for at, dip in @dips {
+    expect dip.streams == leaks.count(leak => dip.wet.has(leak) and finger != [at + 1, leak])
+  }
+
+  @expect_dip_rows(leaks, finger)
+  @expect_line(@marked_row("leaks", leaks, "*"))
+  if not patches.is_empty() { @expect_line(@marked_row("patches", patches, "#")) }
+  @expect_line("")
+  @expect_line("The {if leaks.size == 1 { "leak was" } else { "leaks were" }} in {named(leaks)}.")
+  if finger is [dip, hole] {
+    expect leaks.has(hole) and @dips[dip - 1].wet.has(hole)
+    @expect_line("In dip {dip}, the gremlin held its finger over section {hole} (X).")
+  } else {
+    @expect_line("The gremlin never used its finger.")
+  }
+
+  @expect_line(@verdict(leaks, patches))
+  expect @unread.is_empty()
+}
+
+fn Referee.verdict(self, leaks: [Int], patches: [Int]) -> Text {
+  if patches.is_empty() { return "The repair is abandoned." }
+  if tube(@level).all(section => patches.has(section) or not @may_leak(section)) {
+    return "The tube holds. The mechanic wins!"
+  }
+
+  unpatched = leaks.filter(leak => not patches.has(leak))
+  expect not unpatched.is_empty()
+  "Pssss... air escapes from {named(unpatched)}. The gremlin wins!"
+}
+
+fn named(sections: [Int]) -> Text {
+  var text = if sections.size == 1 { "section " } else { "sections " }
+  for at, section in sections {
+    if at > 0 {
+      text.add(if at == sections.size - 1 { " and " } else { ", " })
+    }
+
+    text.add("{section}")
+  }
+
+  text
+}
+
+fn dip_name(first: Int, last: Int) -> Text {
+  if first == last { "section {first}" } else { "sections {first} to {last}" }
+}
+
+fn bubbles(streams: Int) -> Text {
+  if streams == 0 { "no bubbles" } else { streams.with_noun("stream", "streams") }
+}
