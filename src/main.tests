@@ -239,3 +239,25 @@ test "on any level, the referee agrees with every line that a mechanic is shown"
   patches = spots.first_items(level.patches).map(spot => spot % level.sections + 1)
   with_tool(() => { _ = referee_mechanic(level, dips, patches) })
 }
+
+fn referee_gremlin(level: referee.Level, answers: [Int]) -> Text {
+  input = answers.map(streams => "{streams}\n").join("")
+  output = play_game("--level {level.name} --side gremlin", input)
+  referee.check_gremlin_game(level, answers, output)
+  output
+}
+
+// This reaches one past the most leaks.
+type Claimed = Int where 0 <= it <= 4
+
+test "on any level, the referee agrees with every line that a gremlin is shown" (
+  level: referee.Level,
+  tries: List<Claimed>,
+  walks_away: Bool,
+) with scenarios {
+  // One of 0 to 3 is always possible, so the padding finishes the duel.
+  padding = List.filled_by(if walks_away { 0 } else { 4 * level.computer_dips }, turn => turn % 4)
+  with_tool(() => {
+    _ = referee_gremlin(level, tries.map(streams => Int(streams)) + padding)
+  })
+}

@@ -1,10 +1,11 @@
 // A referee that follows a whole game from what's typed and printed, a line at a time. It's written
 // from README.md and NOTES.md, and imports none of the game, so that it can't share a mistake.
 
-pub table Level | sections: Size | leaks: Size | bucket: Size | patches: Size | your_dips: Size {
-  easy          | 12             | 1           | 6            | 1             | 7
-  medium        | 16             | 2           | 6            | 3             | 9
-  hard          | 20             | 3           | 8            | 5             | 11
+pub table Level | sections: Size | leaks: Size | bucket: Size | patches: Size | your_dips: Size
+    | computer_dips: Size {
+  easy   | 12 | 1 | 6 | 1 | 7  | 5
+  medium | 16 | 2 | 6 | 3 | 9  | 7
+  hard   | 20 | 3 | 8 | 5 | 11 | 9
 }
 
 data Dip { wet: List<Int>, streams: Int }
@@ -37,6 +38,39 @@ pub fn check_mechanic_game(level: Level, dips: [(Int, Int)], patches: [Int], out
   }
 
   referee.expect_line(referee.mechanic_prompt())
+  referee.expect_ending(patches)
+}
+
+// The player typed each of `answers`, and left if the duel wasn't over by then. The computer
+// mechanic may make any dip that's allowed, but has to patch as soon as that's sure to win.
+pub fn check_gremlin_game(level: Level, answers: [Int], output: Str) {
+  var referee = Referee.new(level, level.computer_dips, output), turn = 0
+  while referee.dips_left > 0 and not referee.is_cornered() {
+    ends = referee.numbers_ahead(referee.dips.size + 5)
+    (first, last) = (ends[0], ends[ends.size - 1])
+    expect referee.dip_refusal(first, last) is none
+    wet = referee.walk(first, last)
+    referee.expect_board(open_dip: wet)
+
+    prompt = "The mechanic dips {dip_name(first, last)}. How many streams does it see?"
+    loop {
+      referee.expect_line(prompt)
+      streams = answers.get(turn) else return referee.expect_ending(patches: [])
+      turn += 1
+      if not referee.candidates_after(Dip { wet, streams }).is_empty() {
+        referee.accept(Dip { wet, streams })
+        break
+      }
+
+      referee.expect_line("Impossible! No leaks fit that answer, even with the cover-up.")
+    }
+  }
+
+  referee.expect_board()
+  patches = referee.numbers_ahead(0)
+  referee.expect_line("The mechanic patches {named(patches)}.")
+  expect patches.all(patch => referee.may_leak(patch))
+  expect Set.of(patches).size == patches.size == min(referee.suspects().size, level.patches)
   referee.expect_ending(patches)
 }
 
@@ -112,9 +146,8 @@ fn Referee.must_leak(self, section: Int) -> Bool {
   @candidates.all(each => each.leaks.has(section))
 }
 
-fn Referee.is_cornered(self) -> Bool {
-  tube(@level).count(section => @may_leak(section)) <= @level.patches
-}
+fn Referee.suspects(self) -> List<Int> { tube(@level).filter(section => @may_leak(section)) }
+fn Referee.is_cornered(self) -> Bool { @suspects().size <= @level.patches }
 
 fn Referee.mechanic_prompt(self) -> Text {
   if @is_cornered() { return "The gremlin is cornered! Where do you patch?" }
@@ -150,11 +183,15 @@ fn Referee.expect_dip_rows(edit self, leaks: [Int], finger: [Int]) {
   }
 }
 
-fn Referee.expect_board(edit self) {
+fn Referee.expect_board(edit self, open_dip: [Int] = []) {
   @expect_dip_rows(leaks: [], finger: [])
   @expect_line(@row("suspect", section => {
     if @must_leak(section) { "!" } else if @may_leak(section) { "?" } else { "." }
   }))
+
+  if not open_dip.is_empty() {
+    @expect_line("{@marked_row("dip {@dips.size + 1}", open_dip, "~")}  how many?")
+  }
 
   free = @candidates.count(candidate => candidate.is_finger_free)
   finger = match free {
@@ -196,7 +233,7 @@ fn Referee.expect_ending(edit self, patches: [Int]) {
 
 fn Referee.verdict(self, leaks: [Int], patches: [Int]) -> Text {
   if patches.is_empty() { return "The repair is abandoned." }
-  if tube(@level).all(section => patches.has(section) or not @may_leak(section)) {
+  if @suspects().all(suspect => patches.has(suspect)) {
     return "The tube holds. The mechanic wins!"
   }
 
