@@ -205,7 +205,9 @@ test "whatever a gremlin says, the printed ending explains the answers that were
 // Plays a game under the referee's eye, and returns it. With no patches, the mechanic walks away.
 fn referee_mechanic(level: referee.Level, dips: [(Int, Int)], patches: [Int]) -> Text {
   var input = dips.map(((first, last)) => "dip {first} {last}\n").join("")
-  if not patches.is_empty() {
+  if patches.is_empty() {
+    input.add(referee.parting_lines)
+  } else {
     input.add("patch {patches.map(patch => "{patch}").join(" ")}\n")
   }
 
@@ -241,7 +243,7 @@ test "on any level, the referee agrees with every line that a mechanic is shown"
 }
 
 fn referee_gremlin(level: referee.Level, answers: [Int]) -> Text {
-  input = answers.map(streams => "{streams}\n").join("")
+  input = answers.map(streams => "{streams}\n").join("") + referee.parting_lines
   output = play_game("--level {level.name} --side gremlin", input)
   referee.check_gremlin_game(level, answers, output)
   output
@@ -294,6 +296,14 @@ test "a mechanic can win every level at the terminal" with scenarios {
   })
 }
 
+test "after each dip of a winning line, a mechanic can see the list and a hint, and quit"
+    with scenarios {
+  level = each(referee.Level.all)
+  (dips, _) = winning_repair(level)
+  made = each(0..=dips.size)
+  with_tool(() => { _ = referee_mechanic(level, dips[..made], []) })
+}
+
 test "a cornered gremlin still wins if any one patch is misplaced" with scenarios {
   level = each(referee.Level.all)
   var (dips, patches) = winning_repair(level)
@@ -316,6 +326,12 @@ test "a gremlin can win every level at the terminal, and can lose" with scenario
   with_tool(() => {
     expect referee_gremlin(level, answers).ends_with("{winner.name} wins!\n")
   })
+}
+
+test "before each answer, a gremlin can see the list and a hint, and quit" with scenarios {
+  answers = [0, 1, 1, 1, 0, 0, 0, 0, 0]
+  given = each(0..answers.size)
+  with_tool(() => { _ = referee_gremlin(:hard, answers[..given]) })
 }
 
 test "every level announces its limits, and refuses one dip, section or patch more" with scenarios {

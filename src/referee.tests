@@ -8,6 +8,9 @@ pub table Level | sections: Size | leaks: Size | bucket: Size | patches: Size | 
   hard   | 20 | 3 | 8 | 5 | 11 | 9
 }
 
+// What a player types to leave. Nothing after "quit" may count.
+pub const parting_lines = "list\nhint\nquit\n1\n"
+
 data Dip { wet: List<Int>, streams: Int }
 data Candidate { leaks: List<Int>, is_finger_free: Bool }
 
@@ -19,7 +22,7 @@ type Referee {
   unread: Deque<Text>,
 }
 
-// The player typed each of `dips`, and then `patches`, or left if there are none.
+// The player typed each of `dips`, and then `patches`, or the parting lines if there are none.
 pub fn check_mechanic_game(level: Level, dips: [(Int, Int)], patches: [Int], output: Str) {
   var referee = Referee.new(level, level.your_dips, output)
   referee.expect_board()
@@ -37,25 +40,38 @@ pub fn check_mechanic_game(level: Level, dips: [(Int, Int)], patches: [Int], out
     referee.expect_board()
   }
 
-  referee.expect_line(referee.mechanic_prompt())
+  prompt = referee.mechanic_prompt()
+  referee.expect_line(prompt)
+  if patches.is_empty() {
+    referee.expect_list()
+    referee.expect_line(prompt)
+    referee.expect_mechanic_hint()
+    referee.expect_line(prompt)
+  }
+
   referee.expect_ending(patches)
 }
 
-// The player typed each of `answers`, and left if the duel wasn't over by then. The computer
-// mechanic may make any dip that's allowed, but has to patch as soon as that's sure to win.
+// The player typed each of `answers`, and then the parting lines. The computer mechanic may make
+// any dip that's allowed, but has to patch as soon as that's sure to win.
 pub fn check_gremlin_game(level: Level, answers: [Int], output: Str) {
   var referee = Referee.new(level, level.computer_dips, output), turn = 0
   while referee.dips_left > 0 and not referee.is_cornered() {
-    ends = referee.numbers_ahead(referee.dips.size + 5)
-    (first, last) = (ends[0], ends[ends.size - 1])
-    expect referee.dip_refusal(first, last) is none
+    (first, last) = referee.allowed_dip_ahead(referee.dips.size + 5)
     wet = referee.walk(first, last)
     referee.expect_board(open_dip: wet)
 
     prompt = "The mechanic dips {dip_name(first, last)}. How many streams does it see?"
     loop {
       referee.expect_line(prompt)
-      streams = answers.get(turn) else return referee.expect_ending(patches: [])
+      streams = answers.get(turn) else {
+        referee.expect_list()
+        referee.expect_line(prompt)
+        referee.expect_gremlin_hint(wet)
+        referee.expect_line(prompt)
+        return referee.expect_ending(patches: [])
+      }
+
       turn += 1
       if not referee.candidates_after(Dip { wet, streams }).is_empty() {
         referee.accept(Dip { wet, streams })
@@ -161,6 +177,13 @@ fn Referee.numbers_ahead(self, line: Int) -> List<Int> {
   @unread[line].words().filter_map(word => word.trim_chars(ascii_set(",.")).to_int())
 }
 
+fn Referee.allowed_dip_ahead(self, line: Int) -> (Int, Int) {
+  ends = @numbers_ahead(line)
+  (first, last) = (ends[0], ends[ends.size - 1])
+  expect @dip_refusal(first, last) is none
+  (first, last)
+}
+
 fn Referee.row(self, label: Str, mark: fn(Int) -> Text) -> Text {
   label.pad_end(7) + tube(@level).map(section => mark(section).pad_start(3)).join("")
 }
@@ -202,6 +225,39 @@ fn Referee.expect_board(edit self, open_dip: [Int] = []) {
 
   fitting = @candidates.size.with_noun("placement fits", "placements fit")
   @expect_line("{fitting}, {finger}. {@dips_left.with_noun("dip", "dips")} left.")
+}
+
+fn Referee.expect_list(edit self) {
+  @expect_line("The leaks could be in these sections. Brackets mean that the finger is spent.")
+  entries = @candidates.map(candidate => {
+    sections = candidate.leaks.map(leak => "{leak}").join("+")
+    if candidate.is_finger_free { sections } else { "({sections})" }
+  })
+
+  for line in entries.chunks(6) {
+    @expect_line(line.map(entry => entry.pad_start(12)).join(""))
+  }
+}
+
+fn Referee.expect_mechanic_hint(edit self) {
+  if @is_cornered() {
+    @expect_line("Patch {named(@suspects())}.")
+  } else if @dips_left == 0 {
+    @expect_line("It's too late, but try {named(@numbers_ahead(0))}.")
+  } else {
+    (first, last) = @allowed_dip_ahead(0)
+    @expect_line(if first == last { "Try dip {first}." } else { "Try dip {first} {last}." })
+  }
+}
+
+fn Referee.expect_gremlin_hint(edit self, wet: [Int]) {
+  for streams in 0..=wet.size {
+    left = @candidates_after(Dip { wet, streams })
+    if left.is_empty() { continue }
+    kept = left.size.with_noun("placement", "placements")
+    free = left.count(candidate => candidate.is_finger_free)
+    @expect_line("Say {streams} to keep {kept}, {free} with your finger still free.")
+  }
 }
 
 // Any story will do, so this takes the one that the sentences tell, and replays the dips with it.
