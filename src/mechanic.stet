@@ -55,13 +55,7 @@ fn all_dips(rules: Rules) -> List<Arc> {
 
   var arcs = List<Arc>()
   for width in 1..=rules.bucket {
-    invariant every arc in arcs { duel.fits_bucket(arc, rules) }
-    invariant every section in 1..=rules.sections {
-      if width > 1 { arcs.has(Arc { first: section, last: section }) }
-    }
-
     for first in 1..=rules.sections {
-      invariant every arc in arcs { duel.fits_bucket(arc, rules) }
       invariant every section in 1..=rules.sections {
         if width > 1 or section < first { arcs.has(Arc { first: section, last: section }) }
       }
@@ -92,7 +86,6 @@ proof fn some_dip_helps(state: Duel) {
   if suspects.first_where(section => not first.has(section)) is some(section) {
     arc = Arc { first: section, last: section }
     prove arc.leaks_inside(first) == 0
-    prove any leaks in state.placements { leaks.has(section) }
     prove all_dips(state.rules).has(arc)
     prove tells_placements_apart(state, arc)
   } else {

@@ -51,10 +51,7 @@ proof fn count_under_water_up_to(arc: Arc, sections: Size, top: Size) {
       min(top, arc.last) + max(top - arc.first + 1, 0)
     }
 
-  if top > 0 {
-    count_under_water_up_to(arc, sections, top - 1)
-    prove is_under_water(top, arc, sections) == arc.has(top)
-  }
+  if top > 0 { count_under_water_up_to(arc, sections, top - 1) }
 }
 
 // Returns the number of streams of bubbles when the arc is dipped and no hole is covered.
