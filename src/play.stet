@@ -29,6 +29,15 @@ pub fn run(rules: Rules, side: Side) {
     if side == :mechanic { gremlin.leaves_the_most(clue, state) }
   }
 
+  // The computer mechanic dips until it's sure to win or has no dips left, and no longer.
+  claim before Duel.record(state, _) {
+    if side == :gremlin { not ending.is_cornered(state) }
+  }
+
+  claim before mechanic.choose_patches(state) {
+    ending.is_cornered(state) or state.dips_left() == 0
+  }
+
   // The game ends with an explanation, and one that's true to the answers.
   claim if succeeds { messages.explanation called }
   claim before messages.explanation(state, story, patches) {
@@ -114,9 +123,14 @@ fn dip_against_computer(edit state: Duel, arc: Arc) {
 // Returns the computer's patches, or none if the player leaves first.
 fn play_gremlin(edit player: Player, edit state: Duel) -> List<Int>? {
   while mechanic.next_dip(state) is some(arc) {
+    // The prover doesn't always find this by itself.
+    invariant has_every_answer(state)
+
     Console.print("\n{board.with_open_dip(state, arc)}\n{messages.status(state)}")
     prompt = "The mechanic dips {messages.arc_name(arc)}. How many streams does it see?"
     loop {
+      invariant has_every_answer(state)  // A refused answer isn't recorded.
+
       line = try player.ask(state, prompt, open_dip: arc)
       if record_answer(edit state, arc, line) { break }
     }
