@@ -37,18 +37,38 @@ A mechanic in a hurry, `printf 'dip 1 6\ndip 7 9\ndip 1 3\npatch 4\n' | tmp/main
 
 ## What's proved
 
-- Some placement of the leaks always fits all the answers, allowing for the single cover-up.
-- An answer to an allowed dip is refused exactly when no placement would fit it, and a refusal
-  changes nothing.
-- The computer gremlin's answer is possible, and no other would leave more placements.
-- The leaks and the cover-up that are chosen for the ending explain every answer.
-- The gremlin only wins with an unpatched leak, and the mechanic only when no leaks that explain the
-  answers escape the patches.
-- A duel never takes more dips or patches than its rules give, or a dip wider than the bucket.
+These hold in every game, whatever is typed.
+
+- Some placement of the leaks always fits all the answers, allowing for the single cover-up, and no
+  answer is ever taken back.
+- A gremlin's answer is refused exactly when no placement would fit it, and a refusal changes
+  nothing.
+- The computer gremlin answers every allowed dip, and no other answer would leave more placements.
+- The leaks and the cover-up that are chosen for the ending explain every answer. If there's a
+  cover-up, it's in a dip that was made, and over a leak that was under water.
+- The gremlin only wins with an unpatched leak in that ending, and the mechanic wins exactly when no
+  leaks that explain the answers escape the patches.
+- The gremlin is called cornered exactly when some allowed patches are sure to win. The computer
+  mechanic dips until then, or until it has no dips left, and it always beats a cornered gremlin.
+- A dip takes in the sections from its first, counting up around the ring, to its last. A duel never
+  puts more sections under water than the bucket holds, or takes more dips or patches than its rules
+  give.
+
+The proofs start from the rules that the duel is given, and from the move or the number that was
+read from a line. They stop at the values that are handed over to be worded, so they don't cover
+the text that's printed.
+
+It's also proved that no input crashes the game, apart from running out of memory or stack, or an
+overflow in the sum that scores the computer mechanic's dips. Those are left to checks at run time.
+The levels are far too small for the last two, but a line is read whole, however long it is.
 
 ## What's only tested
 
-- Which sections a dip covers, and how wide it is. The proofs above take both as given.
-- Reading your lines, and all that's printed: the board, the suspects, the hints and the ending.
-- The computer mechanic's choices, and how the computer gremlin breaks ties.
-- That every level can be won on either side.
+- That the levels are as the table says, and that each can be won on either side.
+- Reading your lines, and that the move you typed is the one that's played.
+- All that's printed: the answers, the board, the list, the hints, and the ending's sentences.
+- Which dips the computer mechanic picks, where it patches when it can't be sure to win, and how the
+  computer gremlin breaks ties.
+
+A referee in src/referee.tests, which shares no code with the game, follows generated games on every
+level and either side, and checks each printed line from the first board to the verdict.
