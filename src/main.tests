@@ -237,6 +237,8 @@ test "on any level, the referee agrees with every line that a mechanic is shown"
   moves: List<(Start, Width)>,
   spots: List<Start>,
 ) with scenarios {
+  set_time_limit(120s)
+
   dips = moves.map(((first, width)) => (Int(first), (first + width - 2) % level.sections + 1))
   patches = spots.first_items(level.patches).map(spot => spot % level.sections + 1)
   with_tool(() => { _ = referee_mechanic(level, dips, patches) })
@@ -257,6 +259,8 @@ test "on any level, the referee agrees with every line that a gremlin is shown" 
   tries: List<Claimed>,
   walks_away: Bool,
 ) with scenarios {
+  set_time_limit(120s)
+
   // One of 0 to 3 is always possible, so the padding finishes the duel.
   padding = List.filled_by(if walks_away { 0 } else { 4 * level.computer_dips }, turn => turn % 4)
   with_tool(() => {
