@@ -20,5 +20,12 @@ for _ in $(seq 9); do printf 'hint\n0\n1\n2\n3\n'; done > answers
 grep -q '^The leaks were in sections' gremlin
 tail -n 1 gremlin | grep -q 'wins!$'
 
+# Input that can't be read is reported, and the duel still gets its ending.
+code=0
+"$PROGRAM" < . > out 2> err || code=$?
+test "$code" = 1
+grep -q 'standard input' err
+tail -n 1 out | grep -qx 'The repair is abandoned\.'
+
 # Every line fits a terminal of 80 columns.
 if grep '.\{81\}' mechanic gremlin; then exit 1; fi
