@@ -38,8 +38,8 @@ pub fn run(rules: Rules, side: Side) {
     ending.is_cornered(state) or state.dips_left() == 0
   }
 
-  // The game ends with an explanation, and one that's true to the answers.
-  claim if succeeds { messages.explanation called }
+  // Even a game that fails ends with an explanation, and one that's true to the answers.
+  claim messages.explanation called
   claim before messages.explanation(state, story, patches) {
     state.rules == rules
       and has_every_answer(state)
