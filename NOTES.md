@@ -27,5 +27,5 @@
   named twice takes one patch.
 - The computer mechanic patches as soon as that's sure to win.
 - Quitting, or the end of the input, still shows an explanation, but nobody wins.
-- The exit code is 0 whoever wins, and 2 for a wrong option. If the input can't be read at all, the
-  game stops with an error and exit code 1, and shows no explanation.
+- The exit code is 0 whoever wins, and 2 for a wrong option. If reading the input fails, the duel
+  is abandoned and explained, and then the game reports the error and exits with 1.

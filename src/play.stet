@@ -64,6 +64,9 @@ pub fn run(rules: Rules, side: Side) {
   patches = match side {
     :mechanic => play_mechanic(edit player, edit state)
     :gremlin => play_gremlin(edit player, edit state)
+  } catch error {
+    show_ending(state, placed: none)
+    fail error
   }
 
   show_ending(state, patches)
