@@ -48,6 +48,9 @@ pub fn run(rules: Rules, side: Side) {
       and ending.are_allowed(patches, rules)
   }
 
+  // There's a verdict unless the player leaves.
+  claim if succeeds { (messages.verdict called) != (Player.ask returned none) }
+
   // The verdict is about the leaks and the patches that were just shown.
   claim before messages.verdict(winner, story, patches) {
     any messages.explanation(state, shown_story, shown_patches) returned _ {
