@@ -51,6 +51,14 @@ pub fn run(rules: Rules, side: Side) {
   // There's a verdict unless the player leaves.
   claim if succeeds { (messages.verdict called) != (Player.ask returned none) }
 
+  // The patches that are judged are the ones that the mechanic named.
+  claim before messages.verdict(_, _, patches) {
+    match side {
+      :mechanic => last commands.parse_move returned some(:patch(patches))
+      :gremlin => last mechanic.choose_patches returned patches
+    }
+  }
+
   // The verdict is about the leaks and the patches that were just shown.
   claim before messages.verdict(winner, story, patches) {
     any messages.explanation(state, shown_story, shown_patches) returned _ {
@@ -77,6 +85,15 @@ pub fn run(rules: Rules, side: Side) {
 
 // Returns the patches, or none if the player leaves first.
 fn play_mechanic(edit player: Player, edit state: Duel) -> List<Int>? {
+  claim if succeeds { (result is none) == (Player.ask returned none) }
+
+  // Each dip that's read is put to the gremlin, and no other is.
+  claim after commands.parse_move(_) returned some(:dip(arc)) {
+    dip_against_computer(arc: arc) called
+  }
+
+  claim before dip_against_computer(_, arc) { last commands.parse_move returned some(:dip(arc)) }
+
   Console.print("\n{board.during_play(state)}\n{messages.status(state)}")
   loop {
     line = try player.ask(state, mechanic_prompt(state), open_dip: none)
@@ -128,6 +145,12 @@ fn dip_against_computer(edit state: Duel, arc: Arc) {
 
 // Returns the computer's patches, or none if the player leaves first.
 fn play_gremlin(edit player: Player, edit state: Duel) -> List<Int>? {
+  claim if succeeds { (result is none) == (Player.ask returned none) }
+
+  // Each answer that's read is tried, against the dip that the mechanic chose.
+  claim after Player.ask(_) returned some(line) { record_answer(line: line) called }
+  claim before record_answer(_, arc, _) { last mechanic.next_dip returned some(arc) }
+
   while mechanic.next_dip(state) is some(arc) {
     // The prover doesn't always find this by itself.
     invariant has_every_answer(state)
