@@ -44,8 +44,11 @@ These hold in every game, whatever is typed.
 - A gremlin's answer is refused exactly when no placement would fit it, and a refusal changes
   nothing.
 - The computer gremlin answers every allowed dip, and no other answer would leave more placements.
+- A duel gets its ending even if you quit or the input fails, though not if the program is killed.
 - The leaks and the cover-up that are chosen for the ending explain every answer. If there's a
   cover-up, it's in a dip that was made, and over a leak that was under water.
+- Unless you quit, or the input ends or fails, there's a verdict on the patches that the mechanic
+  named.
 - The gremlin only wins with an unpatched leak in that ending, and the mechanic wins exactly when no
   leaks that explain the answers escape the patches.
 - The gremlin is called cornered exactly when some allowed patches are sure to win. The computer
@@ -65,7 +68,7 @@ The levels are far too small for the last two, but a line is read whole, however
 ## What's only tested
 
 - That the levels are as the table says, and that each can be won on either side.
-- Reading your lines, and that the move you typed is the one that's played.
+- Reading your lines, including `quit`, and that a move is played just once.
 - All that's printed: the answers, the board, the list, the hints, and the ending's sentences.
 - Which dips the computer mechanic picks, where it patches when it can't be sure to win, and how the
   computer gremlin breaks ties.
