@@ -2,10 +2,16 @@
 import ./clues { Clue, fits }
 import ./tube { Arc, Placement, is_placement }
 
+pub const max_sections = 20
+pub const max_leaks = 4
+
 // `bucket` is the most sections that one dip can put under water. There's a patch for each leak,
-// or the mechanic could never win.
+// or the mechanic could never win, but not for each section, or it could never lose.
 pub data Rules { sections: Size, leaks: Size, bucket: Size, dips: u16, patches: Size }
-  where 1 <= leaks <= sections, 1 <= bucket <= sections, leaks <= patches
+  where sections <= max_sections,
+    1 <= leaks <= max_leaks,
+    1 <= bucket <= sections,
+    leaks <= patches < sections
 
 pub type Refusal = no_dips_left | off_the_tube | too_wide | impossible_answer
 

@@ -1,8 +1,13 @@
 // The computer mechanic. It only looks one dip ahead, so a cunning gremlin can beat it.
-import ./clues { Clue }
-import ./duel { Duel, Rules }
+import ./clues
+import ./duel { Duel, Rules, max_leaks }
 import ./ending { are_allowed, are_sure_to_win, is_cornered }
 import ./tube { Arc }
+
+type SectionBits = u32  // Bit n stands for section n.
+
+// A placement, in a form that's quick to score against each dip.
+data Candidate { leaks: SectionBits, is_finger_free: Bool }
 
 // Returns true if there are enough patches for every suspect.
 pub fn can_win_now(state: Duel) -> Bool {
@@ -28,9 +33,10 @@ pub fn next_dip(state: Duel) -> Arc? {
 
   if state.dips_left() == 0 or can_win_now(state) { return none }
   proof some_dip_helps(state)
+  fitting = candidates(state)
   all_dips(state.rules)
     .filter(arc => tells_placements_apart(state, arc))
-    .min_by(arc => work_by_answer(state, arc).sorted().reversed())
+    .min_by(arc => work_by_answer(state, fitting, arc))
 }
 
 // Returns the suspects that leak in the most placements, in rising order.
@@ -93,17 +99,41 @@ proof fn some_dip_helps(state: Duel) {
   }
 }
 
-fn work_by_answer(state: Duel, arc: Arc) -> List<Int> {
-  List.filled_by(state.rules.leaks + 1, streams => work_after(state, Clue { arc, streams }))
+fn candidates(state: Duel) -> List<Candidate> {
+  state.placements.map(leaks => Candidate {
+    leaks: bits_of(state.rules, section => leaks.has(section)),
+    is_finger_free: clues.covered_dip(leaks, state.clues) is none,
+  })
 }
 
-// This is Berlekamp's measure for a search with one lie. A placement that has needed no cover-up
-// counts once for each later dip in which it could still use one, and once for never using it.
-fn work_after(state: Duel, clue: Clue) -> Int {
-  remaining = state.placements_after(clue)
-  if tube.leaky_sections(remaining).size <= state.rules.patches { return 0 }
+fn bits_of(rules: Rules, has: fn(Int) -> Bool) -> SectionBits {
+  var bits: SectionBits = 0
+  for section in 1..=rules.sections { bits |= u32(has(section)) << section }
+  bits
+}
 
-  answers = state.clues + [clue]
+// Returns the work that each answer would leave, the most first. This is Berlekamp's measure for a
+// search with one lie. A placement that has needed no cover-up counts once for each later dip in
+// which it could still use one, and once for never using it.
+fn work_by_answer(state: Duel, fitting: [Candidate], arc: Arc) -> [Int; max_leaks + 1] {
+  wet = bits_of(state.rules, section => arc.has(section))
   later_dips = state.dips_left() - 1
-  remaining.sum(leaks => if clues.covered_dip(leaks, answers) is none { later_dips + 1 } else { 1 })
+  var work = [0; max_leaks + 1], suspects = [SectionBits(0); max_leaks + 1]
+  for candidate in fitting {
+    streams = (candidate.leaks & wet).count_ones()
+    work[streams] += if candidate.is_finger_free { later_dips + 1 } else { 1 }
+    suspects[streams] |= candidate.leaks
+    if candidate.is_finger_free and streams > 0 {
+      work[streams - 1] += 1
+      suspects[streams - 1] |= candidate.leaks
+    }
+  }
+
+  for streams in 0..=max_leaks {
+    if suspects[streams].count_ones() <= state.rules.patches { work[streams] = 0 }
+  }
+
+  work.sort()
+  work.reverse()
+  work
 }
