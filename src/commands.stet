@@ -12,6 +12,15 @@ pub fn parse_move(line: Str) -> Move? {
 
 pub fn parse_streams(line: Str) -> Size? { Size.of(try line.to_int()) }
 
+// Writes a move as the mechanic would type it.
+pub fn Move.line(self) -> Text {
+  match self {
+    :dip(arc) if arc.first == arc.last => "dip {arc.first}"
+    :dip(arc) => "dip {arc.first} {arc.last}"
+    :patch(sections) => "patch {sections.map(section => "{section}").join(" ")}"
+  }
+}
+
 // Reads "3 8", "3-8" or just "3".
 fn parse_arc(text: Str) -> Arc? {
   if text.cut('-') is (first, some(last)) {

@@ -29,3 +29,11 @@ expect parse_streams("2") == 2
 test "an answer is one number, and not negative" {
   expect parse_streams(each("-1", "1 2", "1.5", "none")) is none
 }
+
+test "a dip that's written out is read back" {
+  move = Move.dip(Arc { first: each(1..=20), last: each(1..=20) })
+  expect parse_move(move.line()) == move
+}
+
+expect Move.dip(Arc { first: 3, last: 3 }).line() == "dip 3"
+expect Move.patch([4, 5, 15]).line() == "patch 4 5 15"

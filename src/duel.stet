@@ -2,13 +2,14 @@
 import ./clues { Clue, fits }
 import ./tube { Arc, Placement, is_placement }
 
+pub const min_sections = 4
 pub const max_sections = 20
 pub const max_leaks = 4
 
 // `bucket` is the most sections that one dip can put under water. There's a patch for each leak,
 // or the mechanic could never win, but not for each section, or it could never lose.
 pub data Rules { sections: Size, leaks: Size, bucket: Size, dips: u16, patches: Size }
-  where sections <= max_sections,
+  where min_sections <= sections <= max_sections,
     1 <= leaks <= max_leaks,
     1 <= bucket <= sections,
     leaks <= patches < sections

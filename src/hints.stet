@@ -1,21 +1,17 @@
 // Advice for a player who asks for it.
 import ./clues { Clue }
+import ./commands { Move }
 import ./duel { Duel }
 import ./gremlin
 import ./mechanic
 import ./messages
 import ./tube { Arc }
 
-const placements_per_line = 6
+const screen_width = 80
+const min_column_width = 12
 
 pub fn for_mechanic(state: Duel) -> Text {
-  if mechanic.next_dip(state) is some(arc) {
-    return if arc.first == arc.last {
-      "Try dip {arc.first}."
-    } else {
-      "Try dip {arc.first} {arc.last}."
-    }
-  }
+  if mechanic.next_dip(state) is some(arc) { return "Try {Move.dip(arc).line()}." }
 
   patches = messages.section_list(mechanic.choose_patches(state))
   if mechanic.can_win_now(state) { "Patch {patches}." } else { "It's too late, but try {patches}." }
@@ -40,9 +36,11 @@ pub fn placements(state: Duel) -> Text {
     if clues.covered_dip(leaks, state.clues) is none { sections } else { "({sections})" }
   })
 
+  widest = entries.map(entry => entry.size).max() else panic("some placement always fits")
+  column_width = max(widest + 1, min_column_width)
   var text = "The leaks could be in these sections. Brackets mean that the finger is spent."
-  for line in entries.chunks(placements_per_line) {
-    text.add("\n{line.map(entry => entry.pad_start(12)).join("")}")
+  for line in entries.chunks(screen_width / column_width) {
+    text.add("\n{line.map(entry => entry.pad_start(column_width)).join("")}")
   }
 
   text

@@ -1,18 +1,20 @@
 // What the program says to the player.
 import ./board
 import ./clues { Story }
+import ./commands { Move }
 import ./duel { Duel, Refusal, Rules }
 import ./ending { BadPatches, Side }
 import ./tube { Arc }
 
 pub fn introduction(rules: Rules) -> Text {
   leaks = rules.leaks.with_noun("section leaks", "sections leak")
+  dips = Int(rules.dips).with_noun("dip", "dips")
   patches = rules.patches.with_noun("patch", "patches")
   """
     THE SHIFTIEST PUNCTURE
 
     The inner tube is a ring of {rules.sections} sections, and {leaks}. The mechanic
-    has {rules.dips} dips and {patches}. The bucket holds up to {rules.bucket} sections in a row, and
+    has {dips} and {patches}. The bucket holds up to {bucket_size(rules)} in a row, and
     each leak under water makes one stream of bubbles.
 
     The gremlin doesn't choose where the leaks are until the patches are on. It
@@ -23,11 +25,7 @@ pub fn introduction(rules: Rules) -> Text {
 
 pub fn help(rules: Rules, side: Side) -> Text {
   moves = match side {
-    :mechanic => """
-      You are the mechanic. Type:
-        dip 2 5    to dip sections 2 to 5 (or just 2 5), and dip {rules.sections} 2 wraps around
-        patch 7    to patch section 7 and end the duel (name all your patches at once)
-      """
+    :mechanic => mechanic_help(rules)
     :gremlin => """
       You are the gremlin. You needn't say when you use your finger. Type:
         0, 1, ...  to say how many streams of bubbles the mechanic sees
@@ -42,6 +40,48 @@ pub fn help(rules: Rules, side: Side) -> Text {
       quit       to give up
     On the board, ~ was under water, ? may leak and ! must leak.
     """
+}
+
+fn mechanic_help(rules: Rules) -> Text {
+  arc = example_dip(rules)
+  dip = Move.dip(arc).line()
+  wrapping = if example_wrapping_dip(rules) is some(around) {
+    ", and {Move.dip(around).line()} wraps around"
+  } else {
+    ""
+  }
+
+  patch = example_patch(rules)
+  """
+    You are the mechanic. Type:
+      {dip.pad_end(9)}  to dip {arc_name(arc)} (or just {dip.trim_prefix("dip ")}){wrapping}
+      patch {patch}    to patch section {patch} and end the duel (name all your patches at once)
+    """
+}
+
+pub fn unknown_move(rules: Rules) -> Text {
+  dip = Move.dip(example_dip(rules)).line()
+  "I didn't understand that. Try {dip}, patch {example_patch(rules)} or help."
+}
+
+fn example_dip(rules: Rules) -> Arc {
+  claim duel.fits_bucket(result, rules)
+
+  Arc { first: 2, last: min(5, min(rules.bucket + 1, rules.sections)) }
+}
+
+fn example_wrapping_dip(rules: Rules) -> Arc? {
+  claim (result is none) == (rules.bucket == 1)
+  claim if result is some(arc) { duel.fits_bucket(arc, rules) and arc.last < arc.first }
+
+  if rules.bucket == 1 { return none }
+  Arc { first: rules.sections, last: min(2, rules.bucket - 1) }
+}
+
+fn example_patch(rules: Rules) -> Int {
+  claim ending.are_allowed([result], rules)
+
+  min(7, rules.sections)
 }
 
 pub fn status(state: Duel) -> Text {
@@ -66,8 +106,7 @@ pub fn refusal(reason: Refusal, rules: Rules) -> Text {
   match reason {
     :no_dips_left => "There are no dips left."
     :off_the_tube => section_range(rules)
-    :too_wide =>
-      "The bucket only holds {rules.bucket} sections, counting up from the first you name."
+    :too_wide => "The bucket only holds {bucket_size(rules)}, counting up from the first you name."
     :impossible_answer => "Impossible! No leaks fit that answer, even with the cover-up."
   }
 }
@@ -116,4 +155,5 @@ pub fn section_list(sections: [Int]) -> Text {
   "sections {others.join(", ")} and {last}"
 }
 
+fn bucket_size(rules: Rules) -> Text { rules.bucket.with_noun("section", "sections") }
 fn section_range(rules: Rules) -> Text { "The sections are numbered from 1 to {rules.sections}." }

@@ -107,7 +107,7 @@ fn play_mechanic(edit player: Player, edit state: Duel) -> List<Int>? {
 
         return patches
       }
-      none => Console.print("I didn't understand that. Try dip 2 5, patch 7 or help.")
+      none => Console.print(messages.unknown_move(state.rules))
     }
   }
 }
