@@ -101,3 +101,10 @@ pub fn Duel.record(edit self, clue: Clue) {
   @clues.push(clue)
   @placements = remaining
 }
+
+// Returns the duel as it would be after this answer, or none if that would be refused.
+pub fn Duel.after(self, clue: Clue) -> Duel? {
+  var next = copy self
+  next.record(clue) catch _ { return none }
+  next
+}

@@ -355,3 +355,18 @@ test "every level announces its limits, and refuses one dip, section or patch mo
     expect referee_mechanic(level, too_wide + widest, []).count("You dip") == level.your_dips
   })
 }
+
+test "a level's solution wins when it's typed in" with scenarios {
+  side = each(Side.all)
+  arguments = "--level {each(Level.all).name} --side {side.name}"
+  with_tool(() => {
+    lines = play_game("{arguments} --solve", "")
+    expect play_game(arguments, lines).ends_with("The {side.name} wins!\n")
+  })
+}
+
+test "a solution doesn't wait for input" with scenarios {
+  with_tool(() => {
+    expect start_command("--solve", has_terminal: true).wait_for_exit(1s) == 0
+  })
+}
