@@ -1,5 +1,6 @@
 // These tests play whole games through the real main, on a simulated machine.
 import server/scenarios { becomes_true, run_command, start_command }
+import ./levels { Level }
 import ./referee
 
 fn with_tool(scene: fn()) { scenarios.run(main, autostart: false, scene) }
@@ -369,4 +370,31 @@ test "a solution doesn't wait for input" with scenarios {
   with_tool(() => {
     expect start_command("--solve", has_terminal: true).wait_for_exit(1s) == 0
   })
+}
+
+test "the medium level has a solution for a gremlin with fair dips" with scenarios {
+  with_tool(() => {
+    expect play_game("--side gremlin --level medium --dips fair --solve", "")
+      == "1\n0\n0\n1\n1\n0\n0\n0\n0\n"
+  })
+}
+
+test "a duel that can't be won has no solution, but is still played" with scenarios {
+  (arguments, dips) = each(("--side gremlin --dips 6", "6 dips"), ("--dips 1", "1 dip"))
+  with_tool(() => {
+    result = run_command("{arguments} --solve")
+    expect (result.exit_code, result.stdout, result.stderr) == (1, "", "No win was found.\n")
+    expect play_game(arguments, "").contains("The mechanic\nhas {dips} and 1 patch.")
+  })
+}
+
+fn expect_refusal(arguments: Str, message: Str) {
+  result = run_command(arguments)
+  expect result.exit_code == 2 and result.stdout == ""
+  expect result.stderr == "puncture: {message} (see --help)\n"
+}
+
+test "wrong dips are told their range" with scenarios {
+  dips = each("0", "41", "-1", "-x", "1.5", "Fair", "99999999999999999999")
+  with_tool(() => expect_refusal("--dips {dips}", "--dips has to be from 1 to 40, or fair"))
 }
