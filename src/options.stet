@@ -1,25 +1,36 @@
 // The command line, and the duel that it describes.
 import cli
-import ./duel { Rules }
+import ./duel { Rules, max_leaks, max_sections, min_sections }
 import ./ending { Side }
 import ./fair
 import ./levels { Level }
 
+const max_patches = 9
 const max_dips = 40
 
 // A search duel on a bicycle inner tube, between a mechanic and a gremlin.
 pub data Options {
-  side: Side = :mechanic,  // the side that you play
-  level: Level = :easy,    // one, two or three leaks
-  dips: cli.AnyText?,      // the mechanic's dips: 1 to 40, or fair
+  side: Side = :mechanic,  // your side
+  level: Level = :easy,    // the puzzle
+  sections: cli.AnyText?,  // the tube's length: 4 to 20
+  leaks: cli.AnyText?,     // 1 to 4, and fewer than the sections
+  bucket: cli.AnyText?,    // the most sections in a dip: 1 to the sections
+  patches: cli.AnyText?,   // the leaks to 9, and fewer than the sections
+  dips: cli.AnyText?,      // 1 to 40, or fair (fair by default on a tube of your own)
   solve: Bool,             // print the lines that win, and don't play
 }
 
 pub Options is cli.Cli {
-  side as "-s --side", level as "-l --level", dips as "--dips N"
+  side as "-s --side",
+  level as "-l --level",
+  sections as "--sections N",
+  leaks as "--leaks N",
+  bucket as "--bucket N",
+  patches as "--patches N",
+  dips as "--dips N"
 }
 
-pub type NumberOption = dips
+pub type NumberOption = sections | leaks | bucket | patches | dips
 pub data OutOfRange { option: NumberOption, low: Size, high: Size }
 
 pub OutOfRange is Shown {
@@ -29,15 +40,27 @@ pub OutOfRange is Shown {
   }
 }
 
+// Fails for the first option that's out of range.
 pub fn Options.rules(self) -> Rules {
-  rules = @level.rules(@side)
-  dips = if @dips?.text() == "fair" {
-    fair.dips(rules, @side)
-  } else {
-    u16(read_number(:dips, @dips, 1, max_dips) else rules.dips)
-  }
+  rules = @tube()
+  if @wants_fair_dips() { return Rules { ..rules, dips: fair.dips(rules, @side) } }
+  Rules { ..rules, dips: u16(read_number(:dips, @dips, 1, max_dips) else rules.dips) }
+}
 
-  Rules { ..rules, dips }
+// Returns the rules with the level's dips.
+fn Options.tube(self) -> Rules {
+  level = @level.rules(@side)
+  sections = read_number(:sections, @sections, min_sections, max_sections) else level.sections
+  leaks = read_number(:leaks, @leaks, 1, min(max_leaks, sections - 1)) else level.leaks
+  bucket = read_number(:bucket, @bucket, 1, sections) else min(level.bucket, sections)
+  patches = read_number(:patches, @patches, leaks, min(max_patches, sections - 1))
+    else min(2 * leaks - 1, sections - 1)
+  Rules { sections, leaks, bucket, dips: level.dips, patches }
+}
+
+fn Options.wants_fair_dips(self) -> Bool {
+  if @dips is some(dips) { return dips.text() == "fair" }
+  @sections is not none or @leaks is not none or @bucket is not none or @patches is not none
 }
 
 // Returns none if the option was left out. The numbers are read here and not by `cli`, so that any
