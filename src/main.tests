@@ -2,6 +2,7 @@
 import server/scenarios { becomes_true, run_command, start_command }
 import ./levels { Level }
 import ./referee
+import ./transcripts
 
 fn with_tool(scene: fn()) { scenarios.run(main, autostart: false, scene) }
 
@@ -434,4 +435,9 @@ test "the command line's help fits 80 columns" with scenarios {
   with_tool(() => {
     expect play_game("--help", "").lines().all(line => line.size <= 80)
   })
+}
+
+test "games on a tube of your own go as the owner wrote them out" with scenarios {
+  game = each(transcripts.fair_mechanic, transcripts.fair_gremlin, transcripts.two_dips)
+  with_tool(() => { expect play_game(game.arguments, game.input) == game.output })
 }
