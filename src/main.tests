@@ -1,5 +1,6 @@
 // These tests play whole games through the real main, on a simulated machine.
 import server/scenarios { becomes_true, run_command, start_command }
+import ./helpers { Dice }
 import ./levels { Level }
 import ./referee
 import ./transcripts
@@ -206,6 +207,15 @@ test "whatever a gremlin says, the printed ending explains the answers that were
 
 // Plays a game under the referee's eye, and returns it. With no patches, the mechanic walks away.
 fn referee_mechanic(level: referee.Level, dips: [(Int, Int)], patches: [Int]) -> Text {
+  referee_mechanic_on("--level {level.name}", level.limits(level.your_dips), dips, patches)
+}
+
+fn referee_mechanic_on(
+  arguments: Str,
+  limits: referee.Limits,
+  dips: [(Int, Int)],
+  patches: [Int],
+) -> Text {
   var input = dips.map(((first, last)) => "dip {first} {last}\n").join("")
   if patches.is_empty() {
     input.add(referee.parting_lines)
@@ -213,8 +223,8 @@ fn referee_mechanic(level: referee.Level, dips: [(Int, Int)], patches: [Int]) ->
     input.add("patch {patches.map(patch => "{patch}").join(" ")}\n")
   }
 
-  output = play_game("--level {level.name}", input)
-  referee.check_mechanic_game(level, dips, patches, output)
+  output = play_game(arguments, input)
+  referee.check_mechanic_game(limits, dips, patches, output)
   output
 }
 
@@ -247,9 +257,13 @@ test "on any level, the referee agrees with every line that a mechanic is shown"
 }
 
 fn referee_gremlin(level: referee.Level, answers: [Int]) -> Text {
+  referee_gremlin_on("--level {level.name}", level.limits(level.computer_dips), answers)
+}
+
+fn referee_gremlin_on(arguments: Str, limits: referee.Limits, answers: [Int]) -> Text {
   input = answers.map(streams => "{streams}\n").join("") + referee.parting_lines
-  output = play_game("--level {level.name} --side gremlin", input)
-  referee.check_gremlin_game(level, answers, output)
+  output = play_game("{arguments} --side gremlin", input)
+  referee.check_gremlin_game(limits, answers, output)
   output
 }
 
@@ -440,4 +454,65 @@ test "the command line's help fits 80 columns" with scenarios {
 test "games on a tube of your own go as the owner wrote them out" with scenarios {
   game = each(transcripts.fair_mechanic, transcripts.fair_gremlin, transcripts.two_dips)
   with_tool(() => { expect play_game(game.arguments, game.input) == game.output })
+}
+
+fn tube_arguments(rules: Rules) -> Text {
+  "--sections {rules.sections} --leaks {rules.leaks} --bucket {rules.bucket} --patches {rules.patches}"
+}
+
+fn limits_of(rules: Rules) -> referee.Limits {
+  Rules { sections, leaks, bucket, patches, dips } = rules
+  referee.Limits { sections, leaks, bucket, patches, dips }
+}
+
+test "on any tube, the referee agrees with every line that a mechanic is shown" (
+  dice: Dice,
+  moves: List<(u8, u8)>,
+  spots: List<u8>,
+) with scenarios {
+  set_time_limit(120s)
+
+  // These reach one past each end of the tube, and one past the bucket.
+  rules = dice.rules()
+  dips = moves.map(((start, extra_width)) => {
+    first = start % (rules.sections + 2)
+    (first, (first + extra_width % (rules.bucket + 1) - 1) % rules.sections + 1)
+  })
+
+  patches = spots.first_items(rules.patches).map(spot => spot % rules.sections + 1)
+  arguments = "{tube_arguments(rules)} --dips {rules.dips}"
+  with_tool(() => {
+    _ = referee_mechanic_on(arguments, limits_of(rules), dips, patches)
+  })
+}
+
+test "on any tube, the referee agrees with every line that a gremlin is shown" (
+  dice: Dice,
+  tries: List<u8>,
+  walks_away: Bool,
+) with scenarios {
+  set_time_limit(120s)
+
+  // One of 0 to 4 is always possible, so the padding finishes the duel.
+  rules = dice.rules()
+  padding = List.filled_by(if walks_away { 0 } else { 5 * Int(rules.dips) }, turn => turn % 5)
+  answers = tries.map(streams => streams % (rules.leaks + 2)) + padding
+  arguments = "{tube_arguments(rules)} --dips {rules.dips}"
+  with_tool(() => { _ = referee_gremlin_on(arguments, limits_of(rules), answers) })
+}
+
+// The largest tubes take too long for this, and are left to the scripts.
+test "with fair dips there's a solution, which wins with its last line" (dice: Dice, side: Side)
+    with scenarios {
+  set_time_limit(120s)
+
+  arguments = "{tube_arguments(dice.rules(max_sections: 11))} --side {side.name}"
+  with_tool(() => {
+    solved = play_game("{arguments} --solve", "")
+    expect play_game(arguments, solved).ends_with("The {side.name} wins!\n")
+
+    lines = solved.lines()
+    cut_short = lines[..lines.size - 1].join("\n")
+    expect play_game(arguments, cut_short).ends_with("The repair is abandoned.\n")
+  })
 }

@@ -8,6 +8,12 @@ pub table Level | sections: Size | leaks: Size | bucket: Size | patches: Size | 
   hard   | 20 | 3 | 8 | 5 | 11 | 9
 }
 
+pub data Limits { sections: Size, leaks: Size, bucket: Size, patches: Size, dips: Size }
+
+pub fn Level.limits(self, dips: Size) -> Limits {
+  Limits { sections: @sections, leaks: @leaks, bucket: @bucket, patches: @patches, dips }
+}
+
 // What a player types to leave. Nothing after "quit" may count.
 pub const parting_lines = "list\nhint\nquit\n1\n"
 
@@ -15,7 +21,7 @@ data Dip { wet: List<Int>, streams: Int }
 data Candidate { leaks: List<Int>, is_finger_free: Bool }
 
 type Referee {
-  level: Level,
+  limits: Limits,
   dips_left: Int,
   dips: List<Dip>,
   candidates: List<Candidate>,
@@ -23,8 +29,8 @@ type Referee {
 }
 
 // The player typed each of `dips`, and then `patches`, or the parting lines if there are none.
-pub fn check_mechanic_game(level: Level, dips: [(Int, Int)], patches: [Int], output: Str) {
-  var referee = Referee.new(level, level.your_dips, output)
+pub fn check_mechanic_game(limits: Limits, dips: [(Int, Int)], patches: [Int], output: Str) {
+  var referee = Referee.new(limits, output)
   referee.expect_board()
   for (first, last) in dips {
     referee.expect_line(referee.mechanic_prompt())
@@ -54,8 +60,8 @@ pub fn check_mechanic_game(level: Level, dips: [(Int, Int)], patches: [Int], out
 
 // The player typed each of `answers`, and then the parting lines. The computer mechanic may make
 // any dip that's allowed, but has to patch as soon as that's sure to win.
-pub fn check_gremlin_game(level: Level, answers: [Int], output: Str) {
-  var referee = Referee.new(level, level.computer_dips, output), turn = 0
+pub fn check_gremlin_game(limits: Limits, answers: [Int], output: Str) {
+  var referee = Referee.new(limits, output), turn = 0
   while referee.dips_left > 0 and not referee.is_cornered() {
     (first, last) = referee.allowed_dip_ahead(referee.dips.size + 5)
     wet = referee.walk(first, last)
@@ -86,33 +92,34 @@ pub fn check_gremlin_game(level: Level, answers: [Int], output: Str) {
   patches = referee.numbers_ahead(0)
   referee.expect_line("The mechanic patches {named(patches)}.")
   expect patches.all(patch => referee.may_leak(patch))
-  expect Set.of(patches).size == patches.size == min(referee.suspects().size, level.patches)
+  expect Set.of(patches).size == patches.size == min(referee.suspects().size, limits.patches)
   referee.expect_ending(patches)
 }
 
-fn Referee.new(level: Level, dips_left: Int, output: Str) -> Referee {
+fn Referee.new(limits: Limits, output: Str) -> Referee {
   var chosen: List<List<Int>> = [[]]
-  for _ in 0..level.leaks {
+  for _ in 0..limits.leaks {
     chosen = chosen.flat_map(leaks => {
-      tube(level).filter(next => leaks.all(leak => leak < next)).map(next => leaks + [next])
+      tube(limits).filter(next => leaks.all(leak => leak < next)).map(next => leaks + [next])
     })
   }
 
   lines = output.lines()
+  expect lines.all(line => line.size <= 80)
   top = lines.find_where(line => line.starts_with("section ")) else panic("no board")
   var unread = Deque<Text>()
   for line in lines[top - 1..] { unread.push_back(line) }
 
   candidates = chosen.map(leaks => Candidate { leaks, is_finger_free: true })
-  Referee { level, dips_left, dips: [], candidates, unread }
+  Referee { limits, dips_left: limits.dips, dips: [], candidates, unread }
 }
 
-fn tube(level: Level) -> List<Int> { List.filled_by(level.sections, index => index + 1) }
+fn tube(limits: Limits) -> List<Int> { List.filled_by(limits.sections, index => index + 1) }
 
 fn Referee.walk(self, first: Int, last: Int) -> List<Int> {
   var wet: List<Int> = [first], section = first
   while section != last {
-    section = section % @level.sections + 1
+    section = section % @limits.sections + 1
     wet.push(section)
   }
 
@@ -121,12 +128,13 @@ fn Referee.walk(self, first: Int, last: Int) -> List<Int> {
 
 fn Referee.dip_refusal(self, first: Int, last: Int) -> Text? {
   if @dips_left == 0 { return "There are no dips left." }
-  if not (tube(@level).has(first) and tube(@level).has(last)) {
-    return "The sections are numbered from 1 to {@level.sections}."
+  if not (tube(@limits).has(first) and tube(@limits).has(last)) {
+    return "The sections are numbered from 1 to {@limits.sections}."
   }
 
-  if @walk(first, last).size <= @level.bucket { return none }
-  "The bucket only holds {@level.bucket} sections, counting up from the first you name."
+  if @walk(first, last).size <= @limits.bucket { return none }
+  held = if @limits.bucket == 1 { "1 section" } else { "{@limits.bucket} sections" }
+  "The bucket only holds {held}, counting up from the first you name."
 }
 
 fn Referee.candidates_after(self, dip: Dip) -> List<Candidate> {
@@ -162,8 +170,8 @@ fn Referee.must_leak(self, section: Int) -> Bool {
   @candidates.all(each => each.leaks.has(section))
 }
 
-fn Referee.suspects(self) -> List<Int> { tube(@level).filter(section => @may_leak(section)) }
-fn Referee.is_cornered(self) -> Bool { @suspects().size <= @level.patches }
+fn Referee.suspects(self) -> List<Int> { tube(@limits).filter(section => @may_leak(section)) }
+fn Referee.is_cornered(self) -> Bool { @suspects().size <= @limits.patches }
 
 fn Referee.mechanic_prompt(self) -> Text {
   if @is_cornered() { return "The gremlin is cornered! Where do you patch?" }
@@ -185,7 +193,7 @@ fn Referee.allowed_dip_ahead(self, line: Int) -> (Int, Int) {
 }
 
 fn Referee.row(self, label: Str, mark: fn(Int) -> Text) -> Text {
-  label.pad_end(7) + tube(@level).map(section => mark(section).pad_start(3)).join("")
+  label.pad_end(7) + tube(@limits).map(section => mark(section).pad_start(3)).join("")
 }
 
 fn Referee.marked_row(self, label: Str, marked: [Int], mark: Str) -> Text {
@@ -234,8 +242,14 @@ fn Referee.expect_list(edit self) {
     if candidate.is_finger_free { sections } else { "({sections})" }
   })
 
-  for line in entries.chunks(6) {
-    @expect_line(line.map(entry => entry.pad_start(12)).join(""))
+  (width, per_line) = match entries.map(entry => entry.size).max() {
+    some(13) => (14, 5)
+    some(12) => (13, 6)
+    else => (12, 6)
+  }
+
+  for line in entries.chunks(per_line) {
+    @expect_line(line.map(entry => entry.pad_start(width)).join(""))
   }
 }
 
