@@ -5,6 +5,7 @@ import ./tube { Arc, Placement, is_placement }
 pub const min_sections = 4
 pub const max_sections = 20
 pub const max_leaks = 4
+pub const max_placements = 4845  // 20 choose 4
 
 // `bucket` is the most sections that one dip can put under water. There's a patch for each leak,
 // or the mechanic could never win, but not for each section, or it could never lose.
@@ -30,6 +31,7 @@ pub type Duel {
     if is_possible(leaks, @rules, @clues) { @placements.has(leaks) }
   }
   claim tube.has_no_repeats(@placements)
+  claim @placements.size <= max_placements
 
   claim @clues.size <= @rules.dips
   claim every clue in @clues { fits_bucket(clue.arc, @rules) }
@@ -46,6 +48,11 @@ pub spec fn fits_bucket(arc: Arc, rules: Rules) -> Bool {
 
 pub fn Duel.new(rules: Rules) -> Duel {
   claim result.rules == rules and result.clues.is_empty()
+
+  prove tube.ways_to_choose(rules.sections, rules.leaks) <= max_placements by {
+    tube.ways_to_choose_a_few(rules.sections)
+    cases rules.sections
+  }
 
   Duel { rules, clues: [], placements: tube.all_placements(rules.sections, rules.leaks) }
 }

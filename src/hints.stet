@@ -8,7 +8,8 @@ import ./messages
 import ./tube { Arc }
 
 const screen_width = 80
-const min_column_width = 12
+const narrow_column = 12
+const wide_column = 14
 
 pub fn for_mechanic(state: Duel) -> Text {
   if mechanic.next_dip(state) is some(arc) { return "Try {Move.dip(arc).line()}." }
@@ -36,11 +37,11 @@ pub fn placements(state: Duel) -> Text {
     if clues.covered_dip(leaks, state.clues) is none { sections } else { "({sections})" }
   })
 
-  widest = entries.map(entry => entry.size).max() else panic("some placement always fits")
-  column_width = max(widest + 1, min_column_width)
+  // The longest entry is (17+18+19+20).
+  width = if entries.all(entry => entry.size < narrow_column) { narrow_column } else { wide_column }
   var text = "The leaks could be in these sections. Brackets mean that the finger is spent."
-  for line in entries.chunks(screen_width / column_width) {
-    text.add("\n{line.map(entry => entry.pad_start(column_width)).join("")}")
+  for line in entries.chunks(screen_width / width) {
+    text.add("\n{line.map(entry => entry.pad_start(width)).join("")}")
   }
 
   text

@@ -8,8 +8,8 @@ import ./solution
 
 fn main() -> u8 {
   // The other claims say nothing of a game that crashes. Listing the placements recurses once for
-  // each section, and the computer mechanic's score is a sum over them. Both are tiny in a level.
-  claim never panics except ["deep recursion", prelude.Slice.sum]
+  // each section, and looking for a win recurses once for each dip. Neither goes deep on any tube.
+  claim never panics except ["deep recursion"]
 
   given = cli.read<Options>("puncture") catch e { return cli.report(e) }
   rules = given.rules() catch e { return cli.report(cli.invalid("puncture", "{e}")) }

@@ -7,7 +7,8 @@ import ./tube { Arc }
 type SectionBits = u32  // Bit n stands for section n.
 
 // A placement, in a form that's quick to score against each dip.
-data Candidate { leaks: SectionBits, is_finger_free: Bool }
+type Candidate { leaks: SectionBits, is_finger_free: Bool }
+  claim @leaks.count_ones() <= max_leaks
 
 // Returns true if there are enough patches for every suspect.
 pub fn can_win_now(state: Duel) -> Bool {
@@ -101,14 +102,29 @@ proof fn some_dip_helps(state: Duel) {
 
 fn candidates(state: Duel) -> List<Candidate> {
   state.placements.map(leaks => Candidate {
-    leaks: bits_of(state.rules, section => leaks.has(section)),
+    leaks: leak_bits(leaks),
     is_finger_free: clues.covered_dip(leaks, state.clues) is none,
   })
 }
 
-fn bits_of(rules: Rules, has: fn(Int) -> Bool) -> SectionBits {
+fn leak_bits(leaks: [Int]) -> SectionBits {
+  require every leak in leaks { 1 <= leak <= duel.max_sections }
+  claim result.count_ones() <= leaks.size
+
   var bits: SectionBits = 0
-  for section in 1..=rules.sections { bits |= u32(has(section)) << section }
+  for at, leak in leaks {
+    invariant bits.count_ones() <= at
+
+    prove (bits | (u32(1) << leak)).count_ones() <= bits.count_ones() + 1 by bits
+    bits |= u32(1) << leak
+  }
+
+  bits
+}
+
+fn arc_bits(arc: Arc, rules: Rules) -> SectionBits {
+  var bits: SectionBits = 0
+  for section in 1..=rules.sections { bits |= u32(arc.has(section)) << section }
   bits
 }
 
@@ -116,11 +132,16 @@ fn bits_of(rules: Rules, has: fn(Int) -> Bool) -> SectionBits {
 // search with one lie. A placement that has needed no cover-up counts once for each later dip in
 // which it could still use one, and once for never using it.
 fn work_by_answer(state: Duel, fitting: [Candidate], arc: Arc) -> [Int; max_leaks + 1] {
-  wet = bits_of(state.rules, section => arc.has(section))
+  require fitting.size <= duel.max_placements
+
+  wet = arc_bits(arc, state.rules)
   later_dips = state.dips_left() - 1
   var work = [0; max_leaks + 1], suspects = [SectionBits(0); max_leaks + 1]
-  for candidate in fitting {
+  for at, candidate in fitting {
+    invariant every amount in work { 0 <= amount <= at << 16 }
+
     streams = (candidate.leaks & wet).count_ones()
+    prove streams <= candidate.leaks.count_ones() by bits
     work[streams] += if candidate.is_finger_free { later_dips + 1 } else { 1 }
     suspects[streams] |= candidate.leaks
     if candidate.is_finger_free and streams > 0 {

@@ -67,7 +67,9 @@ pub fn unknown_move(rules: Rules) -> Text {
 fn example_dip(rules: Rules) -> Arc {
   claim duel.fits_bucket(result, rules)
 
-  Arc { first: 2, last: min(5, min(rules.bucket + 1, rules.sections)) }
+  arc = Arc { first: 2, last: min(5, min(rules.bucket + 1, rules.sections)) }
+  prove arc.width(rules.sections) <= rules.bucket
+  arc
 }
 
 fn example_wrapping_dip(rules: Rules) -> Arc? {
@@ -75,7 +77,9 @@ fn example_wrapping_dip(rules: Rules) -> Arc? {
   claim if result is some(arc) { duel.fits_bucket(arc, rules) and arc.last < arc.first }
 
   if rules.bucket == 1 { return none }
-  Arc { first: rules.sections, last: min(2, rules.bucket - 1) }
+  around = Arc { first: rules.sections, last: min(2, rules.bucket - 1) }
+  prove around.width(rules.sections) <= rules.bucket
+  around
 }
 
 fn example_patch(rules: Rules) -> Int {

@@ -242,12 +242,7 @@ fn Referee.expect_list(edit self) {
     if candidate.is_finger_free { sections } else { "({sections})" }
   })
 
-  (width, per_line) = match entries.map(entry => entry.size).max() {
-    some(13) => (14, 5)
-    some(12) => (13, 6)
-    else => (12, 6)
-  }
-
+  (width, per_line) = if entries.any(entry => entry.size >= 12) { (14, 5) } else { (12, 6) }
   for line in entries.chunks(per_line) {
     @expect_line(line.map(entry => entry.pad_start(width)).join(""))
   }

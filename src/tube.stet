@@ -76,6 +76,25 @@ pub spec fn has_no_repeats(placements: [Placement]) -> Bool {
   }
 }
 
+// The binomial coefficient.
+pub spec fn ways_to_choose(total: Int, chosen: Int) -> Int {
+  decreases max(total, 0)
+
+  if chosen <= 0 { return 1 }
+  if total <= 0 { return 0 }
+  ways_to_choose(total - 1, chosen) + ways_to_choose(total - 1, chosen - 1)
+}
+
+pub proof fn ways_to_choose_a_few(n: Size) {
+  decreases n
+  claim ways_to_choose(n, 1) == n
+  claim 2 * ways_to_choose(n, 2) == n * (n - 1)
+  claim 6 * ways_to_choose(n, 3) == n * (n - 1) * (n - 2)
+  claim 24 * ways_to_choose(n, 4) == n * (n - 1) * (n - 2) * (n - 3)
+
+  if n > 0 { ways_to_choose_a_few(n - 1) }
+}
+
 pub fn all_placements(sections: Size, leak_count: Size) -> List<Placement> {
   claim every leaks in result { is_placement(leaks, sections, leak_count) }
   claim every leaks: Placement {
@@ -83,6 +102,7 @@ pub fn all_placements(sections: Size, leak_count: Size) -> List<Placement> {
   }
 
   claim has_no_repeats(result)
+  claim result.size == ways_to_choose(sections, leak_count)
   claim if leak_count <= sections { result.size > 0 }
 
   if leak_count == 0 { return [[]] }
