@@ -111,6 +111,16 @@ pub fn Duel.record(edit self, clue: Clue) {
 
 // Returns the duel as it would be after this answer, or none if that would be refused.
 pub fn Duel.after(self, clue: Clue) -> Duel? {
+  claim (result is not none)
+    == (@clues.size < @rules.dips
+      and fits_bucket(clue.arc, @rules)
+      and not @placements_after(clue).is_empty())
+  claim if result is some(next) {
+    next.rules == @rules
+      and next.clues == @clues + [clue]
+      and next.placements == @placements_after(clue)
+  }
+
   var next = copy self
   next.record(clue) catch _ { return none }
   next

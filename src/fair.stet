@@ -1,5 +1,5 @@
 // Sets a number of dips that's tight, but that the player can still win with.
-import ./duel { Rules }
+import ./duel { Duel, Rules }
 import ./ending { Side }
 import ./solution
 
@@ -16,5 +16,5 @@ pub fn dips(rules: Rules, player: Side) -> u16 {
 }
 
 fn mechanic_wins(rules: Rules, player: Side) -> Bool {
-  (solution.lines(rules, player) is not none) == (player == :mechanic)
+  (solution.find(Duel.new(rules), player) is not none) == (player == :mechanic)
 }

@@ -12,6 +12,6 @@ test "fair dips can be won with, and one step tighter can't" (dice: Dice, player
   fair = dips(rules, player)
   tighter = if player == :mechanic { fair - 1 } else { fair + 1 }
   expect 1 <= fair <= 40
-  expect solution.lines(Rules { ..rules, dips: fair }, player) is not none
-  expect solution.lines(Rules { ..rules, dips: tighter }, player) is none
+  expect solution.find(Duel.new(Rules { ..rules, dips: fair }), player) is not none
+  expect solution.find(Duel.new(Rules { ..rules, dips: tighter }), player) is none
 }

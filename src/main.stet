@@ -1,10 +1,10 @@
 import cli
 import io
-import ./duel { Rules }
+import ./duel { Duel, Rules }
 import ./ending { Side }
 import ./options { Options }
 import ./play
-import ./solution
+import ./solution { Solution }
 
 fn main() -> u8 {
   // The other claims say nothing of a game that crashes. Listing the placements recurses once for
@@ -19,7 +19,9 @@ fn main() -> u8 {
 }
 
 fn print_solution(rules: Rules, side: Side) -> u8 {
-  lines = solution.lines(rules, side) else return io.report(1, "No win was found.")
-  for line in lines { Console.print(line) }
+  claim before Solution.lines(shown) { solution.wins(shown, Duel.new(rules), side) }
+
+  found = solution.find(Duel.new(rules), side) else return io.report(1, "No win was found.")
+  for line in found.lines() { Console.print(line) }
   0
 }

@@ -2,34 +2,93 @@
 // out here goes the same way at the terminal.
 import ./clues { Clue }
 import ./commands { Move }
-import ./duel { Duel, Rules }
-import ./ending { Side }
+import ./duel { Duel }
+import ./ending { Side, are_allowed, are_sure_to_win, is_cornered }
 import ./gremlin
 import ./mechanic
+import ./tube { Arc }
+
+// A mechanic's moves, or a gremlin's answers.
+pub type Solution = moves(List<Move>) | answers(List<Size>)
+
+pub spec fn wins(solution: Solution, state: Duel, player: Side) -> Bool {
+  match solution {
+    :moves(moves) => player == :mechanic and moves_win(moves, state)
+    :answers(answers) => player == :gremlin and answers_win(answers, state)
+  }
+}
+
+// No dip is refused, and the last move is patches that no leak can escape.
+spec fn moves_win(moves: [Move], state: Duel) -> Bool {
+  decreases moves.size
+
+  if moves.size == 0 { return false }
+  match moves[0] {
+    :dip(arc) => after_dip(state, arc) is some(next) and moves_win(moves[1..], next)
+    :patch(patches) =>
+      moves.size == 1 and are_allowed(patches, state.rules) and are_sure_to_win(patches, state)
+  }
+}
+
+// No answer is refused, and the last leaves the mechanic with no dips and no patches that win.
+pub spec fn answers_win(answers: [Size], state: Duel) -> Bool {
+  decreases answers.size
+
+  if answers.size == 0 {
+    return state.clues.size == state.rules.dips and not is_cornered(state)
+  }
+
+  mechanic.next_dip(state) is some(arc)
+    and state.after(Clue { arc, streams: answers[0] }) is some(next)
+    and answers_win(answers[1..], next)
+}
 
 // Returns none if the hints lose, or no answers win.
-pub fn lines(rules: Rules, side: Side) -> List<Text>? {
-  state = Duel.new(rules)
-  match side {
-    :mechanic => (try hinted_win(state)).map(move => move.line())
-    :gremlin => (try first_winning_answers(state)).map(streams => "{streams}")
+pub fn find(state: Duel, player: Side) -> Solution? {
+  claim if result is some(solution) { wins(solution, state, player) }
+  claim if player == :gremlin and result is none {
+    every answers: List<Size> { not answers_win(answers, state) }
+  }
+
+  match player {
+    :mechanic => :moves(try hinted_win(state))
+    :gremlin => :answers(try first_winning_answers(state))
+  }
+}
+
+pub fn Solution.lines(self) -> List<Text> {
+  match self {
+    :moves(moves) => moves.map(move => move.line())
+    :answers(answers) => answers.map(streams => "{streams}")
   }
 }
 
 // Follows every hint, against the computer gremlin.
 fn hinted_win(state: Duel) -> List<Move>? {
+  claim if result is some(moves) { moves_win(moves, state) }
+
   if mechanic.can_win_now(state) { return [:patch(mechanic.choose_patches(state))] }
 
   arc = try mechanic.next_dip(state)
-  next =
-    state.after(gremlin.answer(state, arc)) else panic("the computer gremlin's answer is possible")
+  next = after_dip(state, arc) else panic("a hinted dip is allowed, and so is its answer")
   [Move.dip(arc)] + try hinted_win(next)
 }
 
+fn after_dip(state: Duel, arc: Arc) -> Duel? { state.after(gremlin.answer(state, arc)) }
+
 // Tries every run of answers against the computer mechanic, the smallest answers first.
 fn first_winning_answers(state: Duel) -> List<Size>? {
+  claim if result is some(answers) { answers_win(answers, state) }
+  claim every others: List<Size> {
+    if answers_win(others, state) { result is some(answers) and answers <= others }
+  }
+
   arc = mechanic.next_dip(state) else return if mechanic.can_win_now(state) { none } else { [] }
-  for streams in 0..=state.rules.leaks {
+  for streams in 0..state.rules.leaks + 1 {
+    invariant every others: List<Size> {
+      if answers_win(others, state) { others.size > 0 and others[0] >= streams }
+    }
+
     next = state.after(Clue { arc, streams }) else continue
     if first_winning_answers(next) is some(rest) { return [Size(streams)] + rest }
   }
