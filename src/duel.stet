@@ -67,8 +67,21 @@ pub fn Duel.suspects(self) -> List<Int> {
       == any leaks: Placement { is_possible(leaks, @rules, @clues) and leaks.has(section) }
   }
 
+  claim if @clues.is_empty() { result.size >= @rules.sections }
+
   prove @placements[0].has(@placements[0][0])
-  tube.leaky_sections(@placements)
+  suspects = tube.leaky_sections(@placements)
+  prove if @clues.is_empty() { suspects.size >= @rules.sections } by {
+    prove every section in 1..=@rules.sections { suspects.has(section) } by {
+      first = min(section, @rules.sections - @rules.leaks + 1)
+      leaks = range_list(first, first + @rules.leaks)
+      prove is_possible(leaks, @rules, @clues) and leaks[section - first] == section
+    }
+
+    pigeonhole(range_list(1, @rules.sections + 1), section => section, suspects)
+  }
+
+  suspects
 }
 
 // Returns the placements that would still fit after this answer.

@@ -1,13 +1,35 @@
 // Sets a number of dips that's tight, but that the player can still win with.
 import ./duel { Duel, Rules }
 import ./ending { Side }
-import ./solution
+import ./solution { Solution }
+
+pub spec fn can_be_won(rules: Rules, player: Side) -> Bool {
+  any typed: Solution { solution.wins(typed, Duel.new(rules), player) }
+}
 
 // The computer mechanic's choices depend on how many dips it has left, so winning with some number
 // says nothing about the next. That's why this plays a whole duel for each number in turn.
 pub fn dips(rules: Rules, player: Side) -> u16 {
-  var tried: u16 = 1
-  while not mechanic_wins(Rules { ..rules, dips: tried }, player) { tried += 1 }
+  claim can_be_won(Rules { ..rules, dips: result }, player)
+  claim every fewer in 0..result {
+    not mechanic_wins(Rules { ..rules, dips: u16(fewer) }, player)
+  }
+
+  claim if player == :gremlin { not can_be_won(Rules { ..rules, dips: result + 1 }, player) }
+
+  var tried: u16 = 0  // The mechanic never wins with none.
+  while not mechanic_wins(Rules { ..rules, dips: tried }, player) {
+    invariant tried <= 2 * duel.max_placements
+    invariant if player == :gremlin and tried > 0 {
+      can_be_won(Rules { ..rules, dips: tried - 1 }, player)
+    }
+
+    invariant every fewer in 0..tried {
+      not mechanic_wins(Rules { ..rules, dips: u16(fewer) }, player)
+    }
+
+    tried += 1
+  }
 
   match player {
     :mechanic => tried
@@ -15,6 +37,13 @@ pub fn dips(rules: Rules, player: Side) -> u16 {
   }
 }
 
+// Returns true if the computer mechanic's moves win, either as hints or against every run of
+// answers.
 fn mechanic_wins(rules: Rules, player: Side) -> Bool {
+  claim if player == :mechanic and result { can_be_won(rules, player) }
+  claim if player == :gremlin { result != can_be_won(rules, player) }
+  claim if rules.dips == 0 { not result }
+  claim if rules.dips >= 2 * duel.max_placements { result }
+
   (solution.find(Duel.new(rules), player) is not none) == (player == :mechanic)
 }

@@ -1,5 +1,5 @@
 // The computer mechanic. It only looks one dip ahead, so a cunning gremlin can beat it.
-import ./clues
+import ./clues { Clue }
 import ./duel { Duel, Rules, max_leaks }
 import ./ending { are_allowed, are_sure_to_win, is_cornered }
 import ./tube { Arc }
@@ -13,6 +13,7 @@ type Candidate { leaks: SectionBits, is_finger_free: Bool }
 // Returns true if there are enough patches for every suspect.
 pub fn can_win_now(state: Duel) -> Bool {
   claim result == is_cornered(state)
+  claim if state.clues.is_empty() { not result }
 
   suspects = state.suspects()
   proof ending.suspects_need_patches(suspects, state)
@@ -31,6 +32,7 @@ pub fn can_win_now(state: Duel) -> Bool {
 pub fn next_dip(state: Duel) -> Arc? {
   claim (result is none) == (is_cornered(state) or state.clues.size == state.rules.dips)
   claim if result is some(arc) { duel.fits_bucket(arc, state.rules) }
+  claim if result is some(arc) { tells_placements_apart(state, arc) }
 
   if state.dips_left() == 0 or can_win_now(state) { return none }
   proof some_dip_helps(state)
@@ -100,6 +102,39 @@ proof fn some_dip_helps(state: Duel) {
   }
 }
 
+// Two answers that are wrong for a placement rule it out, or one if its finger is spent.
+spec fn lives(leaks: [Int], answers: [Clue]) -> Int {
+  if not clues.fits(leaks, answers) { return 0 }
+  if clues.covered_dip(leaks, answers) is none { 2 } else { 1 }
+}
+
+// A loose bound on the dips that it takes to corner any gremlin.
+pub spec fn lives_left(state: Duel) -> Int {
+  claim 1 <= result <= 2 * duel.max_placements
+
+  state.placements.sum(leaks => lives(leaks, state.clues))
+}
+
+// No answer is true of two placements that the dip tells apart, so one of them loses a life.
+pub proof fn every_dip_costs_a_life(state: Duel, clue: Clue, next: Duel) {
+  require next_dip(state) == clue.arc, state.after(clue) is some(after) and identical(after, next)
+  claim lives_left(next) < lives_left(state)
+
+  answers = state.clues + [clue]
+  prove every leaks in state.placements { lives(leaks, answers) <= lives(leaks, state.clues) }
+  prove any leaks in state.placements { clue.arc.leaks_inside(leaks) != clue.streams }
+  if state.placements.first_where(leaks => clue.arc.leaks_inside(leaks) != clue.streams)
+      is some(wrong) {
+    prove answers[state.clues.size] == clue
+    prove if clues.fits(wrong, answers) { clues.covered_dip(wrong, answers) == state.clues.size }
+    prove lives(wrong, answers) < lives(wrong, state.clues)
+  }
+
+  filter_sum(state.placements, leaks => clues.fits(leaks, answers), leaks => lives(leaks, answers))
+  prove next.placements == state.placements.filter(leaks => clues.fits(leaks, answers))
+  prove lives_left(next) == state.placements.sum(leaks => lives(leaks, answers))
+}
+
 fn candidates(state: Duel) -> List<Candidate> {
   state.placements.map(leaks => Candidate {
     leaks: leak_bits(leaks),
@@ -133,6 +168,7 @@ fn arc_bits(arc: Arc, rules: Rules) -> SectionBits {
 // which it could still use one, and once for never using it.
 fn work_by_answer(state: Duel, fitting: [Candidate], arc: Arc) -> [Int; max_leaks + 1] {
   require fitting.size <= duel.max_placements
+  claim never panics
 
   wet = arc_bits(arc, state.rules)
   later_dips = state.dips_left() - 1

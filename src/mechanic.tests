@@ -1,4 +1,3 @@
-import ./clues { Clue }
 import ./helpers { Dice, clue, duel_after, small_rules }
 
 test "it patches as soon as that wins" {

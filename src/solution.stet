@@ -43,12 +43,19 @@ pub spec fn answers_win(answers: [Size], state: Duel) -> Bool {
     and answers_win(answers[1..], next)
 }
 
+pub spec fn has_dips_to_spare(state: Duel) -> Bool {
+  state.rules.dips - state.clues.size >= mechanic.lives_left(state)
+}
+
 // Returns none if the hints lose, or no answers win.
 pub fn find(state: Duel, player: Side) -> Solution? {
   claim if result is some(solution) { wins(solution, state, player) }
   claim if player == :gremlin and result is none {
     every answers: List<Size> { not answers_win(answers, state) }
   }
+
+  claim if has_dips_to_spare(state) { (result is not none) == (player == :mechanic) }
+  claim if state.rules.dips == 0 { (result is not none) == (player == :gremlin) }
 
   match player {
     :mechanic => :moves(try hinted_win(state))
@@ -66,11 +73,14 @@ pub fn Solution.lines(self) -> List<Text> {
 // Follows every hint, against the computer gremlin.
 fn hinted_win(state: Duel) -> List<Move>? {
   claim if result is some(moves) { moves_win(moves, state) }
+  claim if has_dips_to_spare(state) { result is not none }
+  claim if state.rules.dips == 0 { result is none }
 
   if mechanic.can_win_now(state) { return [:patch(mechanic.choose_patches(state))] }
 
   arc = try mechanic.next_dip(state)
   next = after_dip(state, arc) else panic("a hinted dip is allowed, and so is its answer")
+  proof mechanic.every_dip_costs_a_life(state, gremlin.answer(state, arc), next)
   [Move.dip(arc)] + try hinted_win(next)
 }
 
@@ -83,6 +93,9 @@ fn first_winning_answers(state: Duel) -> List<Size>? {
     if answers_win(others, state) { result is some(answers) and answers <= others }
   }
 
+  claim if has_dips_to_spare(state) { result is none }
+  claim if state.rules.dips == 0 { result is not none }
+
   arc = mechanic.next_dip(state) else return if mechanic.can_win_now(state) { none } else { [] }
   for streams in 0..state.rules.leaks + 1 {
     invariant every others: List<Size> {
@@ -90,6 +103,7 @@ fn first_winning_answers(state: Duel) -> List<Size>? {
     }
 
     next = state.after(Clue { arc, streams }) else continue
+    proof mechanic.every_dip_costs_a_life(state, Clue { arc, streams }, next)
     if first_winning_answers(next) is some(rest) { return [Size(streams)] + rest }
   }
 
