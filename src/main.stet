@@ -6,10 +6,18 @@ import ./options { Options }
 import ./play
 import ./solution { Solution }
 
+spec fn is_described(rules: Rules, side: Side) -> Bool {
+  any Options.rules(given) returned described { rules == described and side == given.side }
+}
+
 fn main() -> u8 {
   // The other claims say nothing of a game that crashes. Listing the placements recurses once for
   // each section, and looking for a win recurses once for each dip. Neither goes deep on any tube.
   claim never panics except ["deep recursion"]
+
+  // The duel that's played and the one that's solved are both the one that the options describe.
+  claim before play.run(played, side) { is_described(played, side) }
+  claim before print_solution(solved, side) { is_described(solved, side) }
 
   given = cli.read<Options>("puncture") catch e { return cli.report(e) }
   rules = given.rules() catch e { return cli.report(cli.invalid("puncture", "{e}")) }

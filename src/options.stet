@@ -40,8 +40,31 @@ pub OutOfRange is Shown {
   }
 }
 
+spec fn is_as_given(value: Int, given: cli.AnyText?) -> Bool {
+  if given is some(word) { word.text().to_int() == value } else { true }
+}
+
 // Fails for the first option that's out of range.
 pub fn Options.rules(self) -> Rules {
+  // No value is adjusted.
+  claim if succeeds {
+    is_as_given(result.sections, @sections)
+      and is_as_given(result.leaks, @leaks)
+      and is_as_given(result.bucket, @bucket)
+      and is_as_given(result.patches, @patches)
+      and (@dips?.text() == "fair" or is_as_given(result.dips, @dips))
+  }
+
+  // Only a number of dips that the player gave can make a tube of their own unwinnable.
+  claim if succeeds and @dips?.text() == "fair" { fair.can_be_won(result, @side) }
+  claim if succeeds and @dips is none {
+    if @sections is none and @leaks is none and @bucket is none and @patches is none {
+      result == @level.rules(@side)
+    } else {
+      fair.can_be_won(result, @side)
+    }
+  }
+
   rules = @tube()
   if @wants_fair_dips() { return Rules { ..rules, dips: fair.dips(rules, @side) } }
   Rules { ..rules, dips: u16(read_number(:dips, @dips, 1, max_dips) else rules.dips) }
