@@ -516,3 +516,20 @@ test "with fair dips there's a solution, which wins with its last line" (dice: D
     expect play_game(arguments, cut_short).ends_with("The repair is abandoned.\n")
   })
 }
+
+test "a mechanic's solution is just what the hints say" (dice: Dice) with scenarios {
+  set_time_limit(120s)
+
+  arguments = tube_arguments(dice.rules(max_sections: 11))
+  with_tool(() => {
+    solved = play_game("{arguments} --solve", "")
+    output = play_game(arguments, solved.lines().map(line => "hint\n{line}\n").join(""))
+    advice = output.lines().filter(line => line.starts_with("Try ") or line.starts_with("Patch "))
+    as_typed = advice.map(line => {
+      words = line.lower_ascii().replace(",", "").replace(".", "")
+      words.words().filter(word => word is not "try" | "section" | "sections" | "and").join(" ")
+    })
+
+    expect solved == "{as_typed.join("\n")}\n"
+  })
+}

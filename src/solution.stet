@@ -50,8 +50,10 @@ pub spec fn has_dips_to_spare(state: Duel) -> Bool {
 // Returns none if the hints lose, or no answers win.
 pub fn find(state: Duel, player: Side) -> Solution? {
   claim if result is some(solution) { wins(solution, state, player) }
-  claim if player == :gremlin and result is none {
-    every answers: List<Size> { not answers_win(answers, state) }
+  claim every others: List<Size> {
+    if player == :gremlin and answers_win(others, state) {
+      result is some(:answers(answers)) and answers <= others
+    }
   }
 
   claim if has_dips_to_spare(state) { (result is not none) == (player == :mechanic) }
