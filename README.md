@@ -35,9 +35,38 @@ A mechanic in a hurry, `printf 'dip 1 6\ndip 7 9\ndip 1 3\npatch 4\n' | tmp/main
     In dip 1, the gremlin held its finger over section 5 (X).
     Pssss... air escapes from section 5. The gremlin wins!
 
+## Tubes of your own
+
+These options work on either side, with or without `--level`.
+
+| Option | Range | If it's left out |
+|-|-|-|
+| `--sections` | 4 to 20 | the level's |
+| `--leaks` | 1 to 4, and fewer than the sections | the level's |
+| `--bucket` | 1 to the sections | the level's, or the sections if that's less |
+| `--patches` | the leaks to 9, and fewer than the sections | twice the leaks less one, or the sections less one if that's less |
+| `--dips` | 1 to 40, or `fair` | `fair` if any of the four above is given, else the level's |
+
+Fair dips are tight, but you can win with them. As the mechanic, you get the fewest with which
+following every hint wins. As the gremlin, the computer gets one less than the fewest with which no
+answers beat it. On the levels, `--dips fair` gives you 6, 8 and 10, and the computer 5, 9 and 11.
+If you give a number, the duel is played even if you can't win it.
+
+`--solve` prints the lines that you'd type to win, and reads nothing:
+
+    $ tmp/main --level hard --sections 5 --solve
+    dip 1
+    dip 1
+    dip 2
+    patch 1 3 4 5
+
+For the mechanic those are the hints. For the gremlin they're the winning answers that start with
+the smallest numbers. If the hints lose, or no answers win, it says `No win was found.` and exits
+with 1.
+
 ## What's proved
 
-These hold in every game, whatever is typed.
+These hold in every game, on every tube, whatever is typed.
 
 - Some placement of the leaks always fits all the answers, allowing for the single cover-up, and no
   answer is ever taken back.
@@ -56,22 +85,36 @@ These hold in every game, whatever is typed.
 - A dip takes in the sections from its first, counting up around the ring, to its last. A duel never
   puts more sections under water than the bucket holds, or takes more dips or patches than its rules
   give.
+- Unless an option is refused, each number that you give is used as it is, in the duel that's played
+  and in the one that's solved.
+- With fair dips, some moves or answers beat the computer, on either side. With one dip more, the
+  computer mechanic can't be beaten.
+- A solution has no move or answer that would be refused, and it beats the computer with its last.
+- A gremlin gets a solution whenever any answers win, and no smaller run of answers wins.
 
-The proofs start from the rules that the duel is given, and from the move or the number that was
-read from a line. They stop at the values that are handed over to be worded, so they don't cover
-the text that's printed.
+The proofs about winning are about a duel that's played out in memory, with the same computer
+players. That it goes the same way when you type it in is only tested.
 
-It's also proved that no input crashes the game, apart from running out of memory or stack, or an
-overflow in the sum that scores the computer mechanic's dips. Those are left to checks at run time.
-The levels are far too small for the last two, but a line is read whole, however long it is.
+The proofs start from the options, and from the move or the number that was read from a line. They
+stop at the values that are handed over to be worded, so they don't cover the text that's printed.
+
+It's also proved that no input crashes the game, apart from running out of memory or stack. The tubes
+are far too small for the second, but a line is read whole, however long it is.
 
 ## What's only tested
 
 - That the levels are as the table says, and that each can be won on either side.
+- Which options are refused, and what the tube is when one is left out.
+- That a mechanic's solution is the hints, and is found whenever they win, and so that a mechanic's
+  fair dips are the fewest that do.
+- How long the prompts and the solution take (test/largest.sh).
 - Reading your lines, including `quit`, and that a move is played just once.
-- All that's printed: the answers, the board, the list, the hints, and the ending's sentences.
+- All that's printed: the answers, the board, the list, the hints, the ending's sentences and the
+  solution's lines.
 - Which dips the computer mechanic picks, where it patches when it can't be sure to win, and how the
   computer gremlin breaks ties.
 
 A referee in src/referee.tests, which shares no code with the game, follows generated games on every
-level and either side, and checks each printed line from the first board to the verdict.
+level, on generated tubes and on either side, and checks each printed line from the first board to
+the verdict. slow/every_tube.sh solves all 5,644 tubes on both sides with fair dips, and types each
+solution in.
