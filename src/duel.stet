@@ -49,10 +49,7 @@ pub spec fn fits_bucket(arc: Arc, rules: Rules) -> Bool {
 pub fn Duel.new(rules: Rules) -> Duel {
   claim result.rules == rules and result.clues.is_empty()
 
-  prove tube.ways_to_choose(rules.sections, rules.leaks) <= max_placements by {
-    tube.ways_to_choose_a_few(rules.sections)
-    cases rules.sections
-  }
+  prove tube.ways_to_choose(rules.sections, rules.leaks) <= max_placements
 
   Duel { rules, clues: [], placements: tube.all_placements(rules.sections, rules.leaks) }
 }

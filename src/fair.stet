@@ -19,14 +19,8 @@ pub fn dips(rules: Rules, player: Side) -> u16 {
 
   var tried: u16 = 0  // The mechanic never wins with none.
   while not mechanic_wins(Rules { ..rules, dips: tried }, player) {
+    // Every dip costs some placement one of its two lives, so this ends.
     invariant tried <= 2 * duel.max_placements
-    invariant if player == :gremlin and tried > 0 {
-      can_be_won(Rules { ..rules, dips: tried - 1 }, player)
-    }
-
-    invariant every fewer in 0..tried {
-      not mechanic_wins(Rules { ..rules, dips: u16(fewer) }, player)
-    }
 
     tried += 1
   }

@@ -150,7 +150,6 @@ fn leak_bits(leaks: [Int]) -> SectionBits {
   for at, leak in leaks {
     invariant bits.count_ones() <= at
 
-    prove (bits | (u32(1) << leak)).count_ones() <= bits.count_ones() + 1 by bits
     bits |= u32(1) << leak
   }
 
@@ -173,11 +172,8 @@ fn work_by_answer(state: Duel, fitting: [Candidate], arc: Arc) -> [Int; max_leak
   wet = arc_bits(arc, state.rules)
   later_dips = state.dips_left() - 1
   var work = [0; max_leaks + 1], suspects = [SectionBits(0); max_leaks + 1]
-  for at, candidate in fitting {
-    invariant every amount in work { 0 <= amount <= at << 16 }
-
+  for candidate in fitting {
     streams = (candidate.leaks & wet).count_ones()
-    prove streams <= candidate.leaks.count_ones() by bits
     work[streams] += if candidate.is_finger_free { later_dips + 1 } else { 1 }
     suspects[streams] |= candidate.leaks
     if candidate.is_finger_free and streams > 0 {

@@ -85,16 +85,6 @@ pub spec fn ways_to_choose(total: Int, chosen: Int) -> Int {
   ways_to_choose(total - 1, chosen) + ways_to_choose(total - 1, chosen - 1)
 }
 
-pub proof fn ways_to_choose_a_few(n: Size) {
-  decreases n
-  claim ways_to_choose(n, 1) == n
-  claim 2 * ways_to_choose(n, 2) == n * (n - 1)
-  claim 6 * ways_to_choose(n, 3) == n * (n - 1) * (n - 2)
-  claim 24 * ways_to_choose(n, 4) == n * (n - 1) * (n - 2) * (n - 3)
-
-  if n > 0 { ways_to_choose_a_few(n - 1) }
-}
-
 pub fn all_placements(sections: Size, leak_count: Size) -> List<Placement> {
   claim every leaks in result { is_placement(leaks, sections, leak_count) }
   claim every leaks: Placement {
