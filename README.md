@@ -87,8 +87,8 @@ These hold in every game, on every tube, whatever is typed.
   give.
 - Unless an option is refused, each number that you give is used as it is, in the duel that's played
   and in the one that's solved.
-- With fair dips, some moves or answers beat the computer, on either side. With one dip more, the
-  computer mechanic can't be beaten.
+- With fair dips, some moves or answers beat the computer, on either side. If you're the gremlin,
+  none would if the computer had one dip more.
 - A solution has no move or answer that would be refused, and it beats the computer with its last.
 - A gremlin gets a solution whenever any answers win, and no smaller run of answers wins.
 
@@ -98,8 +98,8 @@ players. That it goes the same way when you type it in is only tested.
 The proofs start from the options, and from the move or the number that was read from a line. They
 stop at the values that are handed over to be worded, so they don't cover the text that's printed.
 
-It's also proved that no input crashes the game, apart from running out of memory or stack. The tubes
-are far too small for the second, but a line is read whole, however long it is.
+It's also proved that no input crashes the game, apart from running out of memory or stack. The
+tubes are far too small for the second, but a line is read whole, however long it is.
 
 ## What's only tested
 
