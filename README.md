@@ -25,15 +25,15 @@ type `list`, `hint`, `help` or `quit`.
 A mechanic in a hurry, `printf 'dip 1 6\ndip 7 9\ndip 1 3\npatch 4\n' | tmp/main`, ends like this:
 
     section  1  2  3  4  5  6  7  8  9 10 11 12
-    dip 1    ~  ~  ~  ~  X  ~  .  .  .  .  .  .  no bubbles
+    dip 1    ~  ~  ~  ~  ~  ~  .  .  .  .  .  .  no bubbles
     dip 2    .  .  .  .  .  .  ~  ~  ~  .  .  .  no bubbles
     dip 3    ~  ~  ~  .  .  .  .  .  .  .  .  .  no bubbles
-    leaks    .  .  .  .  *  .  .  .  .  .  .  .
+    leaks    .  .  .  .  .  .  .  .  .  *  .  .
     patches  .  .  .  #  .  .  .  .  .  .  .  .
 
-    The leak was in section 5.
-    In dip 1, the gremlin held its finger over section 5 (X).
-    Pssss... air escapes from section 5. The gremlin wins!
+    The leak was in section 10.
+    The gremlin never used its finger.
+    Pssss... air escapes from section 10. The gremlin wins!
 
 ## Tubes of your own
 

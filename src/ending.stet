@@ -1,7 +1,7 @@
 // The end of a duel: the patches go on, and the gremlin has to say where the leaks were.
-import ./clues { Story, explains }
+import ./clues { Clue, Story, explains }
 import ./duel { Duel, Rules }
-import ./tube { is_placement }
+import ./tube { Placement, is_placement }
 
 pub type Side = mechanic | gremlin
 pub data Ending { winner: Side, story: Story }
@@ -55,9 +55,9 @@ pub fn settle(state: Duel, patches: [Int]) -> Ending {
   }
 
   check_patches(state.rules, patches)
-  if state.placements.first_where(leaks => leaks.any(leak => not patches.has(leak)))
-      is some(escape) {
-    return Ending { winner: :gremlin, story: clues.story_for(escape, state.clues) }
+  escapes = state.placements.filter(leaks => leaks.any(leak => not patches.has(leak)))
+  if not escapes.is_empty() {
+    return Ending { winner: :gremlin, story: plainest_story(escapes, state.clues) }
   }
 
   prove every story: Story {
@@ -66,7 +66,16 @@ pub fn settle(state: Duel, patches: [Int]) -> Ending {
     if is_credible(story, state) { clues.explained_leaks_fit(story, state.clues) }
   }
 
-  Ending { winner: :mechanic, story: clues.story_for(state.placements[0], state.clues) }
+  Ending { winner: :mechanic, story: plainest_story(state.placements, state.clues) }
+}
+
+// Only tells of a cover-up if all these placements need one. Of those that don't, it takes the
+// smallest, which is the first that `list` gives.
+fn plainest_story(placements: [Placement], answers: [Clue]) -> Story {
+  proved require not placements.is_empty()
+
+  honest = placements.filter(leaks => clues.covered_dip(leaks, answers) is none)
+  clues.story_for(honest.min() else placements[0], answers)
 }
 
 // Patches are sure to win exactly when they cover every suspect.

@@ -13,19 +13,36 @@ fn play_game(arguments: Str, input: [u8]) -> Text {
   result.stdout
 }
 
-test "a mechanic who patches too soon is shown the cover-up" with scenarios {
+test "a mechanic who patches too soon is shown a leak that needs no cover-up" with scenarios {
   with_tool(() => {
     expect play_game("", "dip 1 6\n7-9\n  DIP 1 3\r\npatch 4\n").ends_with("""
       section  1  2  3  4  5  6  7  8  9 10 11 12
-      dip 1    ~  ~  ~  ~  X  ~  .  .  .  .  .  .  no bubbles
+      dip 1    ~  ~  ~  ~  ~  ~  .  .  .  .  .  .  no bubbles
       dip 2    .  .  .  .  .  .  ~  ~  ~  .  .  .  no bubbles
       dip 3    ~  ~  ~  .  .  .  .  .  .  .  .  .  no bubbles
-      leaks    .  .  .  .  *  .  .  .  .  .  .  .
+      leaks    .  .  .  .  .  .  .  .  .  *  .  .
       patches  .  .  .  #  .  .  .  .  .  .  .  .
 
-      The leak was in section 5.
-      In dip 1, the gremlin held its finger over section 5 (X).
-      Pssss... air escapes from section 5. The gremlin wins!
+      The leak was in section 10.
+      The gremlin never used its finger.
+      Pssss... air escapes from section 10. The gremlin wins!
+
+      """)
+  })
+}
+
+test "a mechanic who patches the only leak that needs no cover-up still loses" with scenarios {
+  with_tool(() => {
+    expect play_game("", "dip 1 6\ndip 7 11\npatch 12\n").ends_with("""
+      section  1  2  3  4  5  6  7  8  9 10 11 12
+      dip 1    X  ~  ~  ~  ~  ~  .  .  .  .  .  .  no bubbles
+      dip 2    .  .  .  .  .  .  ~  ~  ~  ~  ~  .  no bubbles
+      leaks    *  .  .  .  .  .  .  .  .  .  .  .
+      patches  .  .  .  .  .  .  .  .  .  .  .  #
+
+      The leak was in section 1.
+      In dip 1, the gremlin held its finger over section 1 (X).
+      Pssss... air escapes from section 1. The gremlin wins!
 
       """)
   })
@@ -232,6 +249,12 @@ test "with two leaks, the ending names the one under the finger, and the one wit
     with scenarios {
   with_tool(() => {
     expect referee_mechanic(:medium, [(5, 10), (8, 12), (2, 5)], [1, 16]).ends_with("""
+      The leaks were in sections 1 and 13.
+      The gremlin never used its finger.
+      Pssss... air escapes from section 13. The gremlin wins!
+
+      """)
+    expect referee_mechanic(:medium, [(5, 10), (8, 12), (2, 5), (2, 7)], [1, 16]).ends_with("""
       The leaks were in sections 1 and 2.
       In dip 3, the gremlin held its finger over section 2 (X).
       Pssss... air escapes from section 2. The gremlin wins!

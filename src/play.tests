@@ -21,12 +21,16 @@ BrokenInput is Stdin {
 with Stdin = BrokenInput {}, Console = FakeStdout.new(), Disk = FakeDisk.new()
 
 test "a duel whose input breaks is still explained, and then the failure is reported" {
-  (side, typed) = each((Side.mechanic, "dip 1 6\ndip 7 12\n"), (Side.gremlin, "0\n0\n"))
+  covered = "In dip 1, the gremlin held its finger over section 1 (X)."
+  (side, typed, leak, finger) = each(
+    (Side.mechanic, "dip 1 6\ndip 7 12\n", 1, covered),
+    (Side.gremlin, "0\n0\n", 11, "The gremlin never used its finger."),
+  )
   Stdin.unread.extend(typed)
   expect run(Level.easy.rules(side), side) fails io.Error { reason: :other, .. }
   expect Console.out.ends_with("""
-    The leak was in section 1.
-    In dip 1, the gremlin held its finger over section 1 (X).
+    The leak was in section {leak}.
+    {finger}
     The repair is abandoned.
 
     """)

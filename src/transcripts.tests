@@ -234,14 +234,14 @@ pub const two_dips = Transcript {
     The bucket is dry. Where do you patch?
 
     section  1  2  3  4  5  6  7  8
-    dip 1    o  .  o  o  ~  ~  ~  ~  3 streams
-    dip 2    .  X  o  .  .  .  .  .  1 stream
-    leaks    *  *  *  *  .  .  .  .
+    dip 1    o  .  ~  o  o  ~  ~  ~  3 streams
+    dip 2    .  o  ~  .  .  .  .  .  1 stream
+    leaks    *  *  .  *  *  .  .  .
     patches  #  .  .  #  #  #  .  .
 
-    The leaks were in sections 1, 2, 3 and 4.
-    In dip 2, the gremlin held its finger over section 2 (X).
-    Pssss... air escapes from sections 2 and 3. The gremlin wins!
+    The leaks were in sections 1, 2, 4 and 5.
+    The gremlin never used its finger.
+    Pssss... air escapes from section 2. The gremlin wins!
 
     """,
 }
