@@ -1,6 +1,7 @@
 // These tests play whole games through the real main, on a simulated machine.
 import server/scenarios { becomes_true, run_command, start_command }
 import ./helpers { Dice }
+import ./last_screens
 import ./levels { Level }
 import ./referee
 import ./transcripts
@@ -477,6 +478,16 @@ test "the command line's help fits 80 columns" with scenarios {
 test "games on a tube of your own go as the owner wrote them out" with scenarios {
   game = each(transcripts.fair_mechanic, transcripts.fair_gremlin, transcripts.two_dips)
   with_tool(() => { expect play_game(game.arguments, game.input) == game.output })
+}
+
+test "a gremlin is only accused if it has to be, as the owner wrote out" with scenarios {
+  game = each(
+    last_screens.honest_gremlin, last_screens.cornered_gremlin, last_screens.escaping_gremlin,
+    last_screens.mechanic_quits, last_screens.input_ends, last_screens.finger_is_spent,
+  )
+  with_tool(() => {
+    expect play_game(game.arguments, game.input).ends_with(game.output)
+  })
 }
 
 fn tube_arguments(rules: Rules) -> Text {
