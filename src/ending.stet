@@ -26,6 +26,18 @@ pub spec fn are_sure_to_win(patches: [Int], state: Duel) -> Bool {
   }
 }
 
+// If any story with no cover-up bears out the verdict, this one has none either, and its leaks are
+// no larger. A gremlin's win is only borne out by a leak that has no patch.
+pub spec fn is_plainest(story: Story, patches: [Int], state: Duel) -> Bool {
+  every plain: Story {
+    if is_credible(plain, state)
+        and plain.cover_up is none
+        and (are_sure_to_win(patches, state) or any leak in plain.leaks { not patches.has(leak) }) {
+      story.cover_up is none and story.leaks <= plain.leaks
+    }
+  }
+}
+
 pub spec fn is_cornered(state: Duel) -> Bool {
   any patches: List<Int> {
     are_allowed(patches, state.rules) and are_sure_to_win(patches, state)
@@ -44,6 +56,7 @@ pub fn settle(state: Duel, patches: [Int]) -> Ending {
   claim succeeds == are_allowed(patches, state.rules)
   claim if succeeds { is_credible(result.story, state) }
   claim if succeeds { clues.is_cover_up_real(result.story, state.clues) }
+  claim if succeeds { is_plainest(result.story, patches, state) }
 
   // The gremlin only wins by showing a leak that has no patch.
   claim if succeeds and result.winner == :gremlin {
@@ -73,6 +86,12 @@ pub fn settle(state: Duel, patches: [Int]) -> Ending {
 // smallest, which is the first that `list` gives.
 fn plainest_story(placements: [Placement], answers: [Clue]) -> Story {
   proved require not placements.is_empty()
+  claim placements.has(result.leaks) and result == clues.story_for(result.leaks, answers)
+  claim every plain: Story {
+    if placements.has(plain.leaks) and plain.cover_up is none and explains(plain, answers) {
+      result.cover_up is none and result.leaks <= plain.leaks
+    }
+  }
 
   honest = placements.filter(leaks => clues.covered_dip(leaks, answers) is none)
   clues.story_for(honest.min() else placements[0], answers)

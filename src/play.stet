@@ -1,7 +1,7 @@
 // The conversation with the player, a whole line at a time.
 import io
 import ./board
-import ./clues { Clue }
+import ./clues { Clue, Story }
 import ./commands
 import ./duel { Duel, Rules }
 import ./ending { Side }
@@ -46,6 +46,31 @@ pub fn run(rules: Rules, side: Side) {
       and ending.is_credible(story, state)
       and clues.is_cover_up_real(story, state.clues)
       and ending.are_allowed(patches, rules)
+  }
+
+  // Nobody is told of a cover-up that the ending can do without.
+  claim before messages.explanation(state, story, patches) {
+    ending.is_plainest(story, patches, state)
+  }
+
+  // If the finger was never used, then every leak under water made a stream, in every dip.
+  claim before messages.explanation(state, story, _) {
+    if story.cover_up is none {
+      every clue in state.clues {
+        clue.streams == story.leaks.count(leak => clue.arc.has(leak))
+      }
+    }
+  }
+
+  // A duel that's abandoned only has a cover-up if no story can do without one.
+  claim if messages.verdict never called {
+    every messages.explanation(state, story, _) returned _ {
+      every plain: Story {
+        if ending.is_credible(plain, state) and plain.cover_up is none {
+          story.cover_up is none and story.leaks <= plain.leaks
+        }
+      }
+    }
   }
 
   // There's a verdict unless the player leaves.
