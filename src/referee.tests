@@ -269,25 +269,22 @@ fn Referee.expect_gremlin_hint(edit self, wet: [Int]) {
   }
 }
 
-// The first leaks in the list that have no brackets, and don't hand the mechanic an unearned win.
-fn Referee.plain_leaks(self, patches: [Int]) -> List<Int>? {
+// Of the leaks that bear out the verdict, the first that the list gives without brackets. If they
+// all have brackets, those whose highest leak is lowest.
+fn Referee.leaks_to_show(self, patches: [Int]) -> List<Int> {
   is_sure = @suspects().all(suspect => patches.has(suspect))
-  for candidate in @candidates {
-    holds = candidate.leaks.all(leak => patches.has(leak))
-    if candidate.is_finger_free and holds == is_sure { return candidate.leaks }
-  }
-
-  none
+  choices = @candidates.filter(each => each.leaks.all(leak => patches.has(leak)) == is_sure)
+  if choices.first_where(each => each.is_finger_free) is some(plain) { return plain.leaks }
+  choices.map(each => each.leaks).min_by(leaks => leaks.reversed()) else panic("no leaks to show")
 }
 
-// Takes the story that the sentences tell, and replays the dips with it. It has to be the plain one
-// if there is one, and otherwise any will do. The board and the verdict have to tell the same one.
+// Takes the story that the sentences tell, and replays the dips with it. The board and the verdict
+// have to tell the same one.
 fn Referee.expect_ending(edit self, patches: [Int]) {
   told = @dips.size + Int(not patches.is_empty()) + 4
   leaks = @numbers_ahead(told)
   finger = @numbers_ahead(told + 1)
-  expect @candidates.any(candidate => candidate.leaks == leaks)
-  if @plain_leaks(patches) is some(plain) { expect leaks == plain and finger.is_empty() }
+  expect leaks == @leaks_to_show(patches)
   for at, dip in @dips {
     expect dip.streams == leaks.count(leak => dip.wet.has(leak) and finger != [at + 1, leak])
   }
