@@ -35,6 +35,10 @@ A mechanic in a hurry, `printf 'dip 1 6\ndip 7 9\ndip 1 3\npatch 4\n' | tmp/main
     The gremlin never used its finger.
     Pssss... air escapes from section 10. The gremlin wins!
 
+The ending tells the plain story when it can: the first leaks that `list` gives without brackets.
+That never changes who wins. If the gremlin escapes, leaks that are all patched are passed over, and
+if only a cover-up gets past the patches, that's what you're shown, with an X for the finger.
+
 ## Tubes of your own
 
 These options work on either side, with or without `--level`.
@@ -75,7 +79,11 @@ These hold in every game, on every tube, whatever is typed.
 - The computer gremlin answers every allowed dip, and no other answer would leave more placements.
 - A duel gets its ending even if you quit or the input fails, though not if the program is killed.
 - The leaks and the cover-up that are chosen for the ending explain every answer. If there's a
-  cover-up, it's in a dip that was made, and over a leak that was under water.
+  cover-up, it's in a dip that was made, and over a leak that was under water. If there's none,
+  the leaks make exactly the streams that were answered in every dip.
+- If the mechanic wins or the duel is abandoned, the ending has no cover-up whenever some leaks
+  explain the answers without one. If the gremlin wins, it has none whenever some such leaks escape
+  the patches. Of those, it takes the ones that start with the lowest sections.
 - Unless you quit, or the input ends or fails, there's a verdict on the patches that the mechanic
   named.
 - The gremlin only wins with an unpatched leak in that ending, and the mechanic wins exactly when no
@@ -111,6 +119,7 @@ tubes are far too small for the second, but a line is read whole, however long i
 - Reading your lines, including `quit`, and that a move is played just once.
 - All that's printed: the answers, the board, the list, the hints, the ending's sentences and the
   solution's lines.
+- That the ending's leaks come first in `list`'s order, and which it takes if it needs a cover-up.
 - Which dips the computer mechanic picks, where it patches when it can't be sure to win, and how the
   computer gremlin breaks ties.
 
