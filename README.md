@@ -72,39 +72,49 @@ with 1.
 
 These hold in every game, on every tube, whatever is typed.
 
+During the duel:
+
 - Some placement of the leaks always fits all the answers, allowing for the single cover-up, and no
   answer is ever taken back.
 - A gremlin's answer is refused exactly when no placement would fit it, and a refusal changes
   nothing.
 - The computer gremlin answers every allowed dip, and no other answer would leave more placements.
-- A duel gets its ending even if you quit or the input fails, though not if the program is killed.
-- The leaks and the cover-up that are chosen for the ending explain every answer. If there's a
-  cover-up, it's in a dip that was made, and over a leak that was under water. If there's none,
-  the leaks make exactly the streams that were answered in every dip.
-- If the mechanic wins or the duel is abandoned, the ending has no cover-up whenever some leaks
-  explain the answers without one. If the gremlin wins, it has none whenever some such leaks escape
-  the patches. Of those, it takes the ones that start with the lowest sections.
-- Unless you quit, or the input ends or fails, there's a verdict on the patches that the mechanic
-  named.
-- The gremlin only wins with an unpatched leak in that ending, and the mechanic wins exactly when no
-  leaks that explain the answers escape the patches.
 - The gremlin is called cornered exactly when some allowed patches are sure to win. The computer
   mechanic dips until then, or until it has no dips left, and it always beats a cornered gremlin.
 - A dip takes in the sections from its first, counting up around the ring, to its last. A duel never
   puts more sections under water than the bucket holds, or takes more dips or patches than its rules
   give.
+
+At the end:
+
+- A duel gets its ending even if you quit or the input fails, though not if the program is killed.
+- The ending's leaks and cover-up explain every answer. If there's a cover-up, it's in a dip that
+  was made, and over a leak that was under water. If there's none, the leaks make exactly the
+  streams that were answered in every dip.
+- If some leaks explain the answers with no cover-up, the ending takes those that start with the
+  lowest sections, and has no cover-up. But when the gremlin wins, only leaks that escape the
+  patches count, so an honest gremlin can still be told of a cover-up.
+- A duel only ends without a verdict if you quit, or the input ends or fails. The verdict is on the
+  patches that the mechanic named.
+- The mechanic wins exactly when no leaks that explain the answers escape the patches. The gremlin
+  only wins with an unpatched leak in the ending.
+
+Options, fair dips and solutions:
+
 - Unless an option is refused, each number that you give is used as it is, in the duel that's played
   and in the one that's solved.
-- With fair dips, some moves or answers beat the computer, on either side. If you're the gremlin,
-  none would if the computer had one dip more.
+- With fair dips, you can beat the computer, on either side.
+- The number that's worked out as fair for a gremlin is tight: with one dip more, the computer
+  couldn't be beaten.
 - A solution has no move or answer that would be refused, and it beats the computer with its last.
-- A gremlin gets a solution whenever any answers win, and no smaller run of answers wins.
+- If any answers win for the gremlin, the search for a solution finds the ones that start with the
+  smallest numbers.
 
-The proofs about winning are about a duel that's played out in memory, with the same computer
-players. That it goes the same way when you type it in is only tested.
+The last four are proved of a duel that's played out in memory, with the same computer players. That
+it goes the same way when you type it in is only tested.
 
 The proofs start from the options, and from the move or the number that was read from a line. They
-stop at the values that are handed over to be worded, so they don't cover the text that's printed.
+don't cover the text that's printed, or how long you wait for it.
 
 It's also proved that no input crashes the game, apart from running out of memory or stack. The
 tubes are far too small for the second, but a line is read whole, however long it is.
@@ -115,8 +125,11 @@ tubes are far too small for the second, but a line is read whole, however long i
 - Which options are refused, and what the tube is when one is left out.
 - That a mechanic's solution is the hints, and is found whenever they win, and so that a mechanic's
   fair dips are the fewest that do.
+- That the duel gets the very number of dips that was worked out as fair, and that `--solve` prints
+  a solution whenever the search would find one.
 - How long the prompts and the solution take (test/largest.sh).
 - Reading your lines, including `quit`, and that a move is played just once.
+- That the patches you type are always taken, if they're allowed.
 - All that's printed: the answers, the board, the list, the hints, the ending's sentences and the
   solution's lines.
 - That the ending's leaks come first in `list`'s order, and which it takes if it needs a cover-up.
