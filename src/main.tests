@@ -1,6 +1,7 @@
 // These tests play whole games through the real main, on a simulated machine.
 import server/scenarios { becomes_true, run_command, start_command }
 import ./helpers { Dice }
+import ./hinted_games
 import ./last_screens
 import ./levels { Level }
 import ./referee
@@ -486,6 +487,15 @@ test "a gremlin is only accused if it has to be, as the owner wrote out" with sc
     last_screens.mechanic_quits, last_screens.input_ends, last_screens.finger_is_spent,
   )
   with_tool(() => {
+    expect play_game(game.arguments, game.input).ends_with(game.output)
+  })
+}
+
+test "every count of a thousand or more has its comma" with scenarios {
+  game = hinted_games.large_counts
+  with_tool(() => {
+    expect play_game("--sections 20 --leaks 4", "dip 1\n")
+      .contains("\n4,845 placements fit, 3,876 with the finger still free.")
     expect play_game(game.arguments, game.input).ends_with(game.output)
   })
 }

@@ -106,6 +106,7 @@ fn Referee.new(limits: Limits, output: Str) -> Referee {
 
   lines = output.lines()
   expect lines.all(line => line.size <= 80)
+  expect output.bytes.split_where(byte => not byte.is_digit()).all(digits => digits.size <= 3)
   top = lines.find_where(line => line.starts_with("section ")) else panic("no board")
   var unread = Deque<Text>()
   for line in lines[top - 1..] { unread.push_back(line) }
@@ -228,7 +229,7 @@ fn Referee.expect_board(edit self, open_dip: [Int] = []) {
   finger = match free {
     0 => "the finger is spent"
     _ if free == @candidates.size => "the finger is still free"
-    else => "{free} with the finger still free"
+    else => "{free.with_commas()} with the finger still free"
   }
 
   fitting = @candidates.size.with_noun("placement fits", "placements fit")
@@ -264,7 +265,7 @@ fn Referee.expect_gremlin_hint(edit self, wet: [Int]) {
     left = @candidates_after(Dip { wet, streams })
     if left.is_empty() { continue }
     kept = left.size.with_noun("placement", "placements")
-    free = left.count(candidate => candidate.is_finger_free)
+    free = left.count(candidate => candidate.is_finger_free).with_commas()
     @expect_line("Say {streams} to keep {kept}, {free} with your finger still free.")
   }
 }
