@@ -56,6 +56,7 @@ Rules 1 to 6 and 11 hold on every tube, and not just on the levels.
   3 to 9. A value that isn't a whole number counts as out of range.
 - `--dips` is the mechanic's dips, whoever plays the mechanic.
 - Every example move is one that the tube allows. A bucket of 1 section has none that wraps around.
+- A count of a thousand or more has a comma, as in 3,876.
 - No line is wider than 80 columns. `list` widens its columns when an entry would fill one.
 - The first prompt or the solution comes within 2 seconds for a level with fair dips, and within 10
   on any tube. Later prompts come within 1.

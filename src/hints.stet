@@ -25,7 +25,7 @@ pub fn for_gremlin(state: Duel, arc: Arc) -> Text {
     (remaining, honest) = gremlin.room_left(state, Clue { arc, streams })
     if remaining == 0 { continue }
     kept = remaining.with_noun("placement", "placements")
-    lines.push("Say {streams} to keep {kept}, {honest} with your finger still free.")
+    lines.push("Say {streams} to keep {kept}, {honest.with_commas()} with your finger still free.")
   }
 
   lines.join("\n")

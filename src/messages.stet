@@ -95,7 +95,7 @@ pub fn status(state: Duel) -> Text {
   } else if honest == state.placements.size {
     "the finger is still free"
   } else {
-    "{honest} with the finger still free"
+    "{honest.with_commas()} with the finger still free"
   }
 
   fitting = state.placements.size.with_noun("placement fits", "placements fit")
