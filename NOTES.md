@@ -1,16 +1,7 @@
 # Notes
 
 ## Open questions about the spec
-- Should the plain story be told even if it changes who wins? The ticket "Don't accuse an honest
-  gremlin" shows the first placement that needs no cover-up, and the last line goes by it. If that
-  one is fully patched while another escapes, the mechanic would win, against rule 5. Here rule 5 is
-  kept: a gremlin that wins is shown the first plain placement with an unpatched leak, and if there's
-  none, a cover-up as before. So on easy, a gremlin who answers 0 five times is still told of a
-  finger over 12, since the only plain leak, 11, is patched. The other way, those answers would
-  lose, though they're what `--solve` prints (rule 9).
-- Was README.md's "mechanic in a hurry" meant to keep its ending? The same ticket says that the
-  example should still run as shown, but its second case is that very game, with a new ending. Here
-  the case is followed, and README.md shows the same command with the new ending.
+None.
 
 ## Rules that must always hold
 1. Some placement of the leaks always fits all the answers, with at most one stream hidden, once.
@@ -44,7 +35,8 @@ Rules 1 to 6 and 11 hold on every tube, and not just on the levels.
 - The ending shows a placement that bears out the verdict: one with an unpatched leak if the gremlin
   wins, and any if the mechanic wins or the duel is abandoned. Of those, it shows the first that
   `list` gives without brackets. If they all need the cover-up, it shows the one whose highest leak
-  is lowest, then its next highest, and so on.
+  is lowest, then its next highest, and so on. The plain story never changes who wins, so a gremlin
+  that only escapes by a cover-up is shown one, on either side.
 - The mechanic may patch before the dips run out, and needn't use every patch. A section that's
   named twice takes one patch.
 - The computer mechanic patches as soon as that's sure to win.
