@@ -577,3 +577,45 @@ test "a mechanic's solution is just what the hints say" (dice: Dice) with scenar
     expect solved == "{as_typed.join("\n")}\n"
   })
 }
+
+test "with fair dips or more, a mechanic is given a solution, as the owner wrote out"
+    with scenarios {
+  forgotten = "--sections 12 --leaks 3 --bucket 4 --patches 9"
+  shortest = "dip 1 4\ndip 1 3\npatch 4 5 6 7 8 9 10 11 12\n"
+  (arguments, solved) = each(
+    ("{forgotten} --dips 3", shortest),
+    ("{forgotten} --dips 4", shortest),
+    (
+      "{forgotten} --dips 5",
+      "dip 1 3\ndip 1 3\ndip 3 5\ndip 5 7\ndip 8 10\npatch 1 2 3 4 5 6 7 11 12\n",
+    ),
+  )
+  with_tool(() => { expect play_game("{arguments} --solve", "") == solved })
+}
+
+test "a mechanic's fair dips are those of the shortest solution, as the owner wrote out"
+    with scenarios {
+  (tube, solved) = each(
+    ("--sections 8 --leaks 4 --bucket 2 --patches 7", "dip 1\ndip 1\npatch 2 3 4 5 6 7 8\n"),
+    (
+      "--sections 10 --leaks 3 --bucket 8 --patches 8",
+      "dip 1 5\ndip 3 10\ndip 3 4\npatch 1 2 5 6 7 8 9 10\n",
+    ),
+    (
+      "--sections 8 --leaks 3 --bucket 3 --patches 5",
+      "dip 1 2\ndip 1 3\ndip 8 2\ndip 1 2\ndip 1\npatch 2 4 5 6 7\n",
+    ),
+  )
+  with_tool(() => {
+    expect play_game("{tube} --solve", "") == solved
+    expect play_game(tube, "").contains("\nhas {solved.count("dip")} dips and ")
+  })
+}
+
+test "the hints follow the solution until another dip is made, as the owner wrote out"
+    with scenarios {
+  game = each(hinted_games.dip_to_spare, hinted_games.two_fair_dips, hinted_games.other_dip)
+  with_tool(() => {
+    expect play_game(game.arguments, game.input).ends_with(game.output)
+  })
+}
