@@ -5,6 +5,7 @@ import ./tube { Arc, Placement, is_placement }
 pub const min_sections = 4
 pub const max_sections = 20
 pub const max_leaks = 4
+pub const max_dips = 40          // The most that a player can ask for.
 pub const max_placements = 4845  // 20 choose 4
 
 // `bucket` is the most sections that one dip can put under water. There's a patch for each leak,

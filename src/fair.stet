@@ -17,6 +17,21 @@ pub fn dips(rules: Rules, player: Side) -> u16 {
 
   claim if player == :gremlin { not can_be_won(Rules { ..rules, dips: result + 1 }, player) }
 
+  // More dips never cost a mechanic its solution.
+  claim every asked: u16 {
+    if player == :mechanic and asked >= result {
+      solution.find(Duel.new(Rules { ..rules, dips: asked }), player) is not none
+    }
+  }
+
+  // No mechanic is shown a solution that makes fewer dips than are fair.
+  claim every asked: u16 {
+    if asked <= duel.max_dips
+        and solution.find(Duel.new(Rules { ..rules, dips: asked }), player) is some(:moves(moves)) {
+      moves.count(move => move is :dip(_)) >= result
+    }
+  }
+
   var tried: u16 = 0  // The mechanic never wins with none.
   while not mechanic_wins(Rules { ..rules, dips: tried }, player) {
     // Every dip costs some placement one of its two lives, so this ends.

@@ -1,5 +1,6 @@
 // These tests play whole games through the real main, on a simulated machine.
 import server/scenarios { becomes_true, run_command, start_command }
+import ./fair
 import ./helpers { Dice }
 import ./hinted_games
 import ./last_screens
@@ -561,20 +562,32 @@ test "with fair dips there's a solution, which wins with its last line" (dice: D
   })
 }
 
-test "a mechanic's solution is just what the hints say" (dice: Dice) with scenarios {
+fn expect_hints_to_be_the_solution(arguments: Str) {
+  solved = play_game("{arguments} --solve", "")
+  output = play_game(arguments, solved.lines().map(line => "hint\n{line}\n").join(""))
+  advice = output.lines().filter(line => line.starts_with("Try ") or line.starts_with("Patch "))
+  as_typed = advice.map(line => {
+    words = line.lower_ascii().replace(",", "").replace(".", "")
+    words.words().filter(word => word is not "try" | "section" | "sections" | "and").join(" ")
+  })
+
+  expect solved == "{as_typed.join("\n")}\n"
+  expect output.ends_with("The mechanic wins!\n")
+}
+
+test "with fair dips or more, a mechanic's solution is just what the hints say, and wins" (
+  dice: Dice,
+) with scenarios {
   set_time_limit(120s)
 
-  arguments = tube_arguments(dice.rules(max_sections: 11))
+  rules = dice.rules(max_sections: 11)
+  tube = tube_arguments(rules)
+  fair_dips = fair.dips(rules, :mechanic)
   with_tool(() => {
-    solved = play_game("{arguments} --solve", "")
-    output = play_game(arguments, solved.lines().map(line => "hint\n{line}\n").join(""))
-    advice = output.lines().filter(line => line.starts_with("Try ") or line.starts_with("Patch "))
-    as_typed = advice.map(line => {
-      words = line.lower_ascii().replace(",", "").replace(".", "")
-      words.words().filter(word => word is not "try" | "section" | "sections" | "and").join(" ")
-    })
-
-    expect solved == "{as_typed.join("\n")}\n"
+    expect_hints_to_be_the_solution(tube)
+    for dips in [fair_dips + 1, fair_dips + 2, max(fair_dips, rules.dips)] {
+      expect_hints_to_be_the_solution("{tube} --dips {dips}")
+    }
   })
 }
 

@@ -1,12 +1,11 @@
 // The command line, and the duel that it describes.
 import cli
-import ./duel { Rules, max_leaks, max_sections, min_sections }
+import ./duel { Rules, max_dips, max_leaks, max_sections, min_sections }
 import ./ending { Side }
 import ./fair
 import ./levels { Level }
 
 const max_patches = 9
-const max_dips = 40
 
 // A search duel on a bicycle inner tube, between a mechanic and a gremlin.
 pub data Options {
