@@ -16,8 +16,11 @@ None.
 10. A value that I give for an option is never adjusted. It's used, or else it's refused.
 11. When the ending says that the finger was never used, the leaks that it shows make exactly the
     streams that were answered in every dip.
+12. As the mechanic, with fair dips or more, following every hint wins, and `--solve` prints those
+    very moves.
+13. Whatever dips I ask for, a mechanic's solution never makes fewer dips than are fair.
 
-Rules 1 to 6 and 11 hold on every tube, and not just on the levels.
+Rules 1 to 6 and 11 to 13 hold on every tube, and not just on the levels.
 
 ## Other rules
 - A section has at most one leak.
@@ -40,6 +43,8 @@ Rules 1 to 6 and 11 hold on every tube, and not just on the levels.
 - The mechanic may patch before the dips run out, and needn't use every patch. A section that's
   named twice takes one patch.
 - The computer mechanic patches as soon as that's sure to win.
+- A dip that's refused doesn't take a mechanic's hints off the solution, and nor does a dip made
+  without asking for the hint, if it's the solution's next.
 - Quitting, or the end of the input, still shows an explanation, but nobody wins. Ctrl-C stops the
   game at once, with no explanation.
 - The exit code is 0 whoever wins, and 2 for a wrong option. If reading the input fails, the duel

@@ -12,8 +12,8 @@ test "fair dips can be won with, and one step tighter can't" (dice: Dice, player
   fair = dips(rules, player)
   tighter = if player == :mechanic { fair - 1 } else { fair + 1 }
   expect 1 <= fair <= 40
-  expect solution.find(Duel.new(Rules { ..rules, dips: fair }), player) is not none
-  expect solution.find(Duel.new(Rules { ..rules, dips: tighter }), player) is none
+  expect solution.find(Rules { ..rules, dips: fair }, player) is not none
+  expect solution.find(Rules { ..rules, dips: tighter }, player) is none
 }
 
 fn every_tube(sections: Size) -> List<Rules> {
@@ -35,7 +35,7 @@ test "on every short tube, a mechanic has a solution with fair dips or more, and
   for rules in every_tube(each(4..=8)) {
     fair = dips(rules, :mechanic)
     for asked in 1..=40 {
-      found = solution.find(Duel.new(Rules { ..rules, dips: u16(asked) }), :mechanic)
+      found = solution.find(Rules { ..rules, dips: u16(asked) }, :mechanic)
       expect (found is not none) == (asked >= fair)
       if found is some(:moves(moves)) {
         expect fair <= moves.count(move => move is :dip(_)) <= asked

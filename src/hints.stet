@@ -11,11 +11,23 @@ const screen_width = 80
 const narrow_column = 12
 const wide_column = 14
 
-pub fn for_mechanic(state: Duel) -> Text {
-  if mechanic.next_dip(state) is some(arc) { return "Try {Move.dip(arc).line()}." }
+// `solved` is what --solve prints for this duel, which may be nothing.
+pub fn for_mechanic(state: Duel, solved: [Move]) -> Text {
+  if next_dip(state, solved) is some(arc) { return "Try {Move.dip(arc).line()}." }
 
   patches = messages.section_list(mechanic.choose_patches(state))
   if mechanic.can_win_now(state) { "Patch {patches}." } else { "It's too late, but try {patches}." }
+}
+
+// Follows the solution for as long as the player does, and otherwise asks the computer mechanic.
+// Returns none when it's time to patch.
+fn next_dip(state: Duel, solved: [Move]) -> Arc? {
+  if solved.get(state.clues.size) is some(:dip(arc)) and has_followed(solved, state) { return arc }
+  mechanic.next_dip(state)
+}
+
+fn has_followed(solved: [Move], state: Duel) -> Bool {
+  every dip, clue in state.clues { solved.get(dip) == Move.dip(clue.arc) }
 }
 
 // Lists the possible answers. Keeping the most placements isn't always the way to win.

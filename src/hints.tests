@@ -3,10 +3,10 @@ import ./helpers { clue, duel_after, small_rules }
 
 test "a mechanic who can't dip any more, or needn't, is told where to patch" {
   cornered = duel_after(small_rules, [clue(1, 3, 0), clue(1, 3, 0)])
-  expect for_mechanic(cornered) == "Patch sections 4, 5 and 6."
+  expect for_mechanic(cornered, []) == "Patch sections 4, 5 and 6."
 
   beaten = duel_after(Rules { ..small_rules, dips: 1 }, [clue(6, 6, 1)])
-  expect for_mechanic(beaten) == "It's too late, but try sections 1, 2 and 6."
+  expect for_mechanic(beaten, []) == "It's too late, but try sections 1, 2 and 6."
 }
 
 test "a gremlin is told what each possible answer keeps" {

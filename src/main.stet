@@ -29,7 +29,7 @@ fn main() -> u8 {
 fn print_solution(rules: Rules, side: Side) -> u8 {
   claim before Solution.lines(shown) { solution.wins(shown, Duel.new(rules), side) }
 
-  found = solution.find(Duel.new(rules), side) else return io.report(1, "No win was found.")
+  found = solution.find(rules, side) else return io.report(1, "No win was found.")
   for line in found.lines() { Console.print(line) }
   0
 }

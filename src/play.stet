@@ -2,19 +2,21 @@
 import io
 import ./board
 import ./clues { Clue, Story }
-import ./commands
+import ./commands { Move }
 import ./duel { Duel, Rules }
 import ./ending { Side }
 import ./gremlin
 import ./hints
 import ./mechanic
 import ./messages
+import ./solution
 import ./tube { Arc, Placement }
 
 const cornered_prompt = "The gremlin is cornered! Where do you patch?"
 
-// The player's side, and where the player's lines come from.
-type Player { side: Side, input: io.Reader }
+// The player's side, where the player's lines come from, and the moves that a mechanic's hints
+// follow. Those can be too slow to find between two prompts.
+type Player { side: Side, input: io.Reader, solved: List<Move> }
 
 spec fn has_every_answer(state: Duel) -> Bool {
   every Duel.record(recorded, _) returned _ { recorded.clues.is_prefix_of(state.clues) }
@@ -95,7 +97,8 @@ pub fn run(rules: Rules, side: Side) {
     }
   }
 
-  var player = Player { side, input: io.stdin() }, state = Duel.new(rules)
+  solved = if side == :mechanic { solution.winning_moves(rules) else [] } else { [] }
+  var player = Player { side, input: io.stdin(), solved }, state = Duel.new(rules)
   Console.print("{messages.introduction(rules)}\n\n{messages.help(rules, side)}")
   patches = match side {
     :mechanic => play_mechanic(edit player, edit state)
@@ -238,7 +241,7 @@ fn Player.ask(edit self, state: Duel, prompt: Str, open_dip: Arc?) -> Text? {
         if open_dip is some(arc) {
           hints.for_gremlin(state, arc)
         } else {
-          hints.for_mechanic(state)
+          hints.for_mechanic(state, @solved)
         }
       )
       else => return line

@@ -2,7 +2,7 @@
 // out here goes the same way at the terminal.
 import ./clues { Clue }
 import ./commands { Move }
-import ./duel { Duel }
+import ./duel { Duel, Rules }
 import ./ending { Side, are_allowed, are_sure_to_win, is_cornered }
 import ./gremlin
 import ./mechanic
@@ -47,21 +47,21 @@ pub spec fn has_dips_to_spare(state: Duel) -> Bool {
   state.rules.dips - state.clues.size >= mechanic.lives_left(state)
 }
 
-// Returns none if the hints lose, or no answers win.
-pub fn find(state: Duel, player: Side) -> Solution? {
-  claim if result is some(solution) { wins(solution, state, player) }
+// Returns none if a mechanic has fewer dips than are fair, or no answers win for a gremlin.
+pub fn find(rules: Rules, player: Side) -> Solution? {
+  claim if result is some(solution) { wins(solution, Duel.new(rules), player) }
   claim every others: List<Size> {
-    if player == :gremlin and answers_win(others, state) {
+    if player == :gremlin and answers_win(others, Duel.new(rules)) {
       result is some(:answers(answers)) and answers <= others
     }
   }
 
-  claim if has_dips_to_spare(state) { (result is not none) == (player == :mechanic) }
-  claim if state.rules.dips == 0 { (result is not none) == (player == :gremlin) }
+  claim if has_dips_to_spare(Duel.new(rules)) { (result is not none) == (player == :mechanic) }
+  claim if rules.dips == 0 { (result is not none) == (player == :gremlin) }
 
   match player {
-    :mechanic => :moves(try hinted_win(state))
-    :gremlin => :answers(try first_winning_answers(state))
+    :mechanic => :moves(try winning_moves(rules))
+    :gremlin => :answers(try first_winning_answers(Duel.new(rules)))
   }
 }
 
@@ -72,8 +72,34 @@ pub fn Solution.lines(self) -> List<Text> {
   }
 }
 
-// Follows every hint, against the computer gremlin.
-fn hinted_win(state: Duel) -> List<Move>? {
+// Returns the computer mechanic's moves if they win, or else the shortest solution if there are
+// enough dips for it.
+pub fn winning_moves(rules: Rules) -> List<Move>? {
+  if computer_win(Duel.new(rules)) is some(moves) { return moves }
+  shortest = shortest_win(rules)
+  if dips_made(shortest) <= rules.dips { shortest } else { none }
+}
+
+// The computer mechanic's choices depend on how many dips it has left, so it may win sooner with
+// more, or not at all. This gives it each number that a player can ask for, and returns the first
+// of its wins that make the fewest dips. It wins every tube with 40, but that isn't proved, so the
+// search would go on until it had a win.
+pub fn shortest_win(rules: Rules) -> List<Move> {
+  var shortest: List<Move>? = none, dips: u16 = 0
+  loop {
+    dips += 1
+    if computer_win(Duel.new(Rules { ..rules, dips })) is some(moves) {
+      if shortest is not some(best) or dips_made(moves) < dips_made(best) { shortest = moves }
+    }
+
+    if dips >= duel.max_dips and shortest is some(best) { return best }
+  }
+}
+
+pub fn dips_made(moves: [Move]) -> Size { moves.count(move => move is :dip(_)) }
+
+// Plays the computer mechanic against the computer gremlin.
+fn computer_win(state: Duel) -> List<Move>? {
   claim if result is some(moves) { moves_win(moves, state) }
   claim if has_dips_to_spare(state) { result is not none }
   claim if state.rules.dips == 0 { result is none }
@@ -81,9 +107,9 @@ fn hinted_win(state: Duel) -> List<Move>? {
   if mechanic.can_win_now(state) { return [:patch(mechanic.choose_patches(state))] }
 
   arc = try mechanic.next_dip(state)
-  next = after_dip(state, arc) else panic("a hinted dip is allowed, and so is its answer")
+  next = after_dip(state, arc) else panic("the computer's dip is allowed, and so is its answer")
   proof mechanic.every_dip_costs_a_life(state, gremlin.answer(state, arc), next)
-  [Move.dip(arc)] + try hinted_win(next)
+  [Move.dip(arc)] + try computer_win(next)
 }
 
 fn after_dip(state: Duel, arc: Arc) -> Duel? { state.after(gremlin.answer(state, arc)) }

@@ -1,7 +1,6 @@
-import ./duel { Rules }
 import ./helpers { Dice, small_rules }
 
-fn lines(rules: Rules, player: Side) -> List<Text>? { find(Duel.new(rules), player)?.lines() }
+fn lines(rules: Rules, player: Side) -> List<Text>? { find(rules, player)?.lines() }
 
 test "the mechanic's solution is the hinted dips, and then the patches" {
   rules = Rules { sections: 5, leaks: 3, bucket: 5, dips: 3, patches: 4 }
