@@ -47,6 +47,12 @@ pub spec fn fits_bucket(arc: Arc, rules: Rules) -> Bool {
     and tube.count_under_water(arc, rules.sections) <= rules.bucket
 }
 
+pub spec fn differ_only_in_dips(state: Duel, other: Duel) -> Bool {
+  other.rules == (Rules { ..state.rules, dips: other.rules.dips })
+    and other.clues == state.clues
+    and other.placements == state.placements
+}
+
 pub fn Duel.new(rules: Rules) -> Duel {
   claim result.rules == rules and result.clues.is_empty()
 

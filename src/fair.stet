@@ -9,54 +9,60 @@ pub spec fn can_be_won(rules: Rules, player: Side) -> Bool {
 
 pub fn dips(rules: Rules, player: Side) -> u16 {
   claim can_be_won(Rules { ..rules, dips: result }, player)
-  claim every fewer in 0..result {
-    not mechanic_wins(Rules { ..rules, dips: u16(fewer) }, player)
+
+  match player {
+    :mechanic => for_mechanic(rules)
+    :gremlin => for_gremlin(rules)
   }
+}
 
-  claim if player == :gremlin { not can_be_won(Rules { ..rules, dips: result + 1 }, player) }
+fn for_mechanic(rules: Rules) -> u16 {
+  claim can_be_won(Rules { ..rules, dips: result }, :mechanic)
 
-  // More dips never cost a mechanic its solution.
+  // There's a solution with fair dips or more, and never with fewer.
   claim every asked: u16 {
-    if player == :mechanic and asked >= result {
-      solution.find(Rules { ..rules, dips: asked }, player) is not none
+    if solution.find(Rules { ..rules, dips: asked }, :mechanic) returns found {
+      (found is not none) == (asked >= result)
     }
   }
 
   // No mechanic is shown a solution that makes fewer dips than are fair.
   claim every asked: u16 {
     if asked <= duel.max_dips
-        and solution.find(Rules { ..rules, dips: asked }, player) is some(:moves(moves)) {
+        and solution.find(Rules { ..rules, dips: asked }, :mechanic) is some(:moves(moves)) {
       moves.count(move => move is :dip(_)) >= result
     }
   }
 
-  match player {
-    :mechanic => u16(solution.dips_made(solution.shortest_win(rules)))
-    :gremlin => fewest_to_beat_any_gremlin(rules) - 1
-  }
+  shortest = solution.shortest_win(rules)
+  fair = u16(solution.dips_made(shortest))
+  prove solution.wins(:moves(shortest), Duel.new(Rules { ..rules, dips: fair }), :mechanic)
+  fair
 }
 
 // The computer mechanic's choices depend on how many dips it has left, so winning with some number
 // says nothing about the next. That's why this plays a whole duel for each number in turn.
-fn fewest_to_beat_any_gremlin(rules: Rules) -> u16 {
+fn for_gremlin(rules: Rules) -> u16 {
+  claim can_be_won(Rules { ..rules, dips: result }, :gremlin)
+  claim every fewer in 0..result { not beats_any_gremlin(Rules { ..rules, dips: u16(fewer) }) }
+  claim not can_be_won(Rules { ..rules, dips: result + 1 }, :gremlin)
+
   var tried: u16 = 0  // The mechanic never wins with none.
-  while not mechanic_wins(Rules { ..rules, dips: tried }, :gremlin) {
+  while not beats_any_gremlin(Rules { ..rules, dips: tried }) {
     // Every dip costs some placement one of its two lives, so this ends.
     invariant tried <= 2 * duel.max_placements
 
     tried += 1
   }
 
-  tried
+  tried - 1
 }
 
-// Returns true if the computer mechanic's moves win, either as hints or against every run of
-// answers.
-fn mechanic_wins(rules: Rules, player: Side) -> Bool {
-  claim if player == :mechanic and result { can_be_won(rules, player) }
-  claim if player == :gremlin { result != can_be_won(rules, player) }
+// Returns true if the computer mechanic's moves win against every run of answers.
+fn beats_any_gremlin(rules: Rules) -> Bool {
+  claim result != can_be_won(rules, :gremlin)
   claim if rules.dips == 0 { not result }
   claim if rules.dips >= 2 * duel.max_placements { result }
 
-  (solution.find(rules, player) is not none) == (player == :mechanic)
+  solution.find(rules, :gremlin) is none
 }

@@ -11,12 +11,22 @@ pub spec fn leaves_the_most(clue: Clue, state: Duel) -> Bool {
   }
 }
 
+// Of the answers with fewer streams than `limit`, it's the first that leaves the most room.
+spec fn is_first_best(clue: Clue, state: Duel, limit: Int) -> Bool {
+  clue.streams < limit and every streams: Size {
+    room = room_left(state, Clue { arc: clue.arc, streams })
+    (if streams < clue.streams { room < room_left(state, clue) })
+      and (if streams < limit { room <= room_left(state, clue) })
+  }
+}
+
 // Returns the answer that leaves the most placements. Of those that tie, it's the one that leaves
 // the most with the finger still free, and then the one with the fewest streams.
 pub fn answer(state: Duel, arc: Arc) -> Clue {
   claim result.arc == arc
   claim state.placements_after(result).size > 0
   claim leaves_the_most(result, state)
+  claim is_first_best(result, state, state.rules.leaks + 1)
 
   // The truth about any placement is a possible answer, so the best answer is possible too.
   spec truth = Clue { arc, streams: arc.leaks_inside(state.placements[0]) }
@@ -25,6 +35,7 @@ pub fn answer(state: Duel, arc: Arc) -> Clue {
   var best = Clue { arc, streams: 0 }
   for streams in 1..state.rules.leaks + 1 {
     invariant best.arc == arc
+    invariant is_first_best(best, state, streams)
     invariant if truth.streams < streams { state.placements_after(best).size > 0 }
     invariant every tried in 0..streams {
       state.placements_after(Clue { arc, streams: tried }).size <= state.placements_after(best).size
@@ -41,4 +52,9 @@ pub fn answer(state: Duel, arc: Arc) -> Clue {
 pub fn room_left(state: Duel, clue: Clue) -> (Int, Int) {
   remaining = state.placements_after(clue)
   (remaining.size, clues.count_without_cover_up(remaining, state.clues + [clue]))
+}
+
+pub proof fn dips_left_are_ignored(state: Duel, other: Duel, arc: Arc) {
+  require duel.differ_only_in_dips(state, other)
+  claim answer(state, arc) == answer(other, arc)
 }

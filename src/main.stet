@@ -16,13 +16,14 @@ fn main() -> u8 {
   claim never panics except ["deep recursion"]
 
   // The duel that's played and the one that's solved are both the one that the options describe.
-  claim before play.run(played, side) { is_described(played, side) }
+  claim before play.run(played, side, _) { is_described(played, side) }
   claim before print_solution(solved, side) { is_described(solved, side) }
 
   given = cli.read<Options>("puncture") catch e { return cli.report(e) }
   rules = given.rules() catch e { return cli.report(cli.invalid("puncture", "{e}")) }
   if given.solve { return print_solution(rules, given.side) }
-  play.run(rules, given.side)
+  solved = if given.side == :mechanic { solution.winning_moves(rules) else [] } else { [] }
+  play.run(rules, given.side, solved)
   0
 }
 

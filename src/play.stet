@@ -9,20 +9,20 @@ import ./gremlin
 import ./hints
 import ./mechanic
 import ./messages
-import ./solution
 import ./tube { Arc, Placement }
 
 const cornered_prompt = "The gremlin is cornered! Where do you patch?"
 
-// The player's side, where the player's lines come from, and the moves that a mechanic's hints
-// follow. Those can be too slow to find between two prompts.
+// The player's side, where the player's lines come from, and the moves that the hints follow.
 type Player { side: Side, input: io.Reader, solved: List<Move> }
 
 spec fn has_every_answer(state: Duel) -> Bool {
   every Duel.record(recorded, _) returned _ { recorded.clues.is_prefix_of(state.clues) }
 }
 
-pub fn run(rules: Rules, side: Side) {
+// `solved` is the solution for a mechanic's hints to follow, if there is one. It can be too slow to
+// find between two prompts.
+pub fn run(rules: Rules, side: Side, solved: [Move]) {
   // There's one duel, under these rules, and no answer is ever taken back.
   claim before Duel.record(state, _) { state.rules == rules and has_every_answer(state) }
 
@@ -97,7 +97,6 @@ pub fn run(rules: Rules, side: Side) {
     }
   }
 
-  solved = if side == :mechanic { solution.winning_moves(rules) else [] } else { [] }
   var player = Player { side, input: io.stdin(), solved }, state = Duel.new(rules)
   Console.print("{messages.introduction(rules)}\n\n{messages.help(rules, side)}")
   patches = match side {

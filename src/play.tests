@@ -27,7 +27,7 @@ test "a duel whose input breaks is still explained, and then the failure is repo
     (Side.gremlin, "0\n0\n", 11, "The gremlin never used its finger."),
   )
   Stdin.unread.extend(typed)
-  expect run(Level.easy.rules(side), side) fails io.Error { reason: :other, .. }
+  expect run(Level.easy.rules(side), side, solved: []) fails io.Error { reason: :other, .. }
   expect Console.out.ends_with("""
     The leak was in section {leak}.
     {finger}

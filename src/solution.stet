@@ -43,6 +43,15 @@ pub spec fn answers_win(answers: [Size], state: Duel) -> Bool {
     and answers_win(answers[1..], next)
 }
 
+// These moves win on this tube in every duel that has enough dips for them.
+spec fn wins_if_they_fit(moves: [Move], rules: Rules) -> Bool {
+  every enough: u16 {
+    if enough >= moves.count(move => move is :dip(_)) {
+      moves_win(moves, Duel.new(Rules { ..rules, dips: enough }))
+    }
+  }
+}
+
 pub spec fn has_dips_to_spare(state: Duel) -> Bool {
   state.rules.dips - state.clues.size >= mechanic.lives_left(state)
 }
@@ -75,6 +84,8 @@ pub fn Solution.lines(self) -> List<Text> {
 // Returns the computer mechanic's moves if they win, or else the shortest solution if there are
 // enough dips for it.
 pub fn winning_moves(rules: Rules) -> List<Move>? {
+  claim if result is some(moves) { moves_win(moves, Duel.new(rules)) }
+
   if computer_win(Duel.new(rules)) is some(moves) { return moves }
   shortest = shortest_win(rules)
   if dips_made(shortest) <= rules.dips { shortest } else { none }
@@ -82,18 +93,33 @@ pub fn winning_moves(rules: Rules) -> List<Move>? {
 
 // The computer mechanic's choices depend on how many dips it has left, so it may win sooner with
 // more, or not at all. This gives it each number that a player can ask for, and returns the first
-// of its wins that make the fewest dips. It wins every tube with 40, but that isn't proved, so the
-// search would go on until it had a win.
-pub fn shortest_win(rules: Rules) -> List<Move> {
-  var shortest: List<Move>? = none, dips: u16 = 0
-  loop {
-    dips += 1
-    if computer_win(Duel.new(Rules { ..rules, dips })) is some(moves) {
-      if shortest is not some(best) or dips_made(moves) < dips_made(best) { shortest = moves }
-    }
+// of its wins that make the fewest dips.
+pub fn shortest_win(rules: Rules) -> List<Move> { shortest_win_from(Rules { ..rules, dips: 1 }) }
 
-    if dips >= duel.max_dips and shortest is some(best) { return best }
+// Tries these dips and more. The computer wins every tube with `max_dips`, but that isn't proved,
+// so if it lost, the search would go on to its next win.
+fn shortest_win_from(rules: Rules) -> List<Move> {
+  proved require rules.dips <= 2 * duel.max_placements
+  claim wins_if_they_fit(result, rules)
+  claim 1 <= dips_made(result) <= 2 * duel.max_placements
+  claim every asked: u16 {
+    if rules.dips <= asked <= max(duel.max_dips, dips_made(result))
+        and computer_win(Duel.new(Rules { ..rules, dips: asked })) is some(moves) {
+      dips_made(result) <= dips_made(moves)
+    }
   }
+
+  one_more = Rules { ..rules, dips: rules.dips + 1 }
+  moves = computer_win(Duel.new(rules)) else return shortest_win_from(one_more)
+  prove every enough: u16 {
+    if enough >= dips_made(moves) { moves_win(moves, Duel.new(Rules { ..rules, dips: enough })) }
+  } by {
+    spare_dips_do_not_matter(moves, Duel.new(rules), Duel.new(Rules { ..rules, dips: enough }))
+  }
+
+  if rules.dips >= duel.max_dips { return moves }
+  later = shortest_win_from(one_more)
+  if dips_made(later) < dips_made(moves) { later } else { moves }
 }
 
 pub fn dips_made(moves: [Move]) -> Size { moves.count(move => move is :dip(_)) }
@@ -101,6 +127,8 @@ pub fn dips_made(moves: [Move]) -> Size { moves.count(move => move is :dip(_)) }
 // Plays the computer mechanic against the computer gremlin.
 fn computer_win(state: Duel) -> List<Move>? {
   claim if result is some(moves) { moves_win(moves, state) }
+  claim if result is some(moves) { dips_made(moves) <= state.dips_left() }
+  claim if result is some(moves) and state.clues.is_empty() { dips_made(moves) >= 1 }
   claim if has_dips_to_spare(state) { result is not none }
   claim if state.rules.dips == 0 { result is none }
 
@@ -113,6 +141,22 @@ fn computer_win(state: Duel) -> List<Move>? {
 }
 
 fn after_dip(state: Duel, arc: Arc) -> Duel? { state.after(gremlin.answer(state, arc)) }
+
+// The computer gremlin doesn't look at how many dips are left.
+proof fn spare_dips_do_not_matter(moves: [Move], state: Duel, other: Duel) {
+  require duel.differ_only_in_dips(state, other)
+  decreases moves.size
+  claim if moves_win(moves, state) and moves.count(move => move is :dip(_)) <= other.dips_left() {
+    moves_win(moves, other)
+  }
+
+  if moves.size > 0 and moves[0] is :dip(arc) {
+    gremlin.dips_left_are_ignored(state, other, arc)
+    if after_dip(state, arc) is some(next) and after_dip(other, arc) is some(other_next) {
+      spare_dips_do_not_matter(moves[1..], next, other_next)
+    }
+  }
+}
 
 // Tries every run of answers against the computer mechanic, the smallest answers first.
 fn first_winning_answers(state: Duel) -> List<Size>? {
