@@ -2,9 +2,11 @@
 import ./clues { Clue }
 import ./commands { Move }
 import ./duel { Duel }
+import ./ending
 import ./gremlin
 import ./mechanic
 import ./messages
+import ./solution
 import ./tube { Arc }
 
 const screen_width = 80
@@ -28,6 +30,32 @@ fn next_dip(state: Duel, solved: [Move]) -> Arc? {
 
 fn has_followed(solved: [Move], state: Duel) -> Bool {
   every dip, clue in state.clues { solved.get(dip) == Move.dip(clue.arc) }
+}
+
+// The hints give these very dips, one after another, and then name patches that are sure to win.
+spec fn are_hinted(moves: [Move], state: Duel, solved: [Move]) -> Bool {
+  decreases moves.size
+
+  if moves.size == 0 { return false }
+  match moves[0] {
+    :dip(arc) => next_dip(state, solved) == arc
+      and solution.after_dip(state, arc) is some(next)
+      and are_hinted(moves[1..], next, solved)
+    :patch(_) => next_dip(state, solved) is none and ending.is_cornered(state)
+  }
+}
+
+// With no dips made, this says that following every hint wins, whenever there's a solution.
+pub proof fn hints_keep_to_the_solution(state: Duel, solved: [Move]) {
+  require state.clues.size < solved.size, has_followed(solved, state)
+  decreases solved.size - state.clues.size
+
+  spec rest = solved[state.clues.size..]
+  claim if solution.moves_win(rest, state) { are_hinted(rest, state, solved) }
+
+  if rest.size > 1 and rest[0] is :dip(arc) and solution.after_dip(state, arc) is some(next) {
+    hints_keep_to_the_solution(next, solved)
+  }
 }
 
 // Lists the possible answers. Keeping the most placements isn't always the way to win.

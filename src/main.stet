@@ -19,6 +19,15 @@ fn main() -> u8 {
   claim before play.run(played, side, _) { is_described(played, side) }
   claim before print_solution(solved, side) { is_described(solved, side) }
 
+  // A mechanic's hints are given the very moves that --solve would print.
+  claim before play.run(played, side, followed) {
+    if solution.find(played, side) is some(:moves(moves)) {
+      followed == moves
+    } else {
+      followed.is_empty()
+    }
+  }
+
   given = cli.read<Options>("puncture") catch e { return cli.report(e) }
   rules = given.rules() catch e { return cli.report(cli.invalid("puncture", "{e}")) }
   if given.solve { return print_solution(rules, given.side) }

@@ -40,6 +40,11 @@ pub fn run(rules: Rules, side: Side, solved: [Move]) {
     ending.is_cornered(state) or state.dips_left() == 0
   }
 
+  // Every hint for a mechanic is about this duel as it stands, and is given the solution.
+  claim before hints.for_mechanic(state, followed) {
+    state.rules == rules and has_every_answer(state) and followed == solved
+  }
+
   // Even a game that fails ends with an explanation, and one that's true to the answers.
   claim messages.explanation called
   claim before messages.explanation(state, story, patches) {
@@ -123,6 +128,8 @@ fn play_mechanic(edit player: Player, edit state: Duel) -> List<Int>? {
 
   Console.print("\n{board.during_play(state)}\n{messages.status(state)}")
   loop {
+    invariant has_every_answer(state)
+
     line = try player.ask(state, mechanic_prompt(state), open_dip: none)
     match commands.parse_move(line) {
       some(:dip(arc)) => dip_against_computer(edit state, arc)

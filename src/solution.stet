@@ -19,7 +19,7 @@ pub spec fn wins(solution: Solution, state: Duel, player: Side) -> Bool {
 }
 
 // No dip is refused, and the last move is patches that no leak can escape.
-spec fn moves_win(moves: [Move], state: Duel) -> Bool {
+pub spec fn moves_win(moves: [Move], state: Duel) -> Bool {
   decreases moves.size
 
   if moves.size == 0 { return false }
@@ -140,7 +140,7 @@ fn computer_win(state: Duel) -> List<Move>? {
   [Move.dip(arc)] + try computer_win(next)
 }
 
-fn after_dip(state: Duel, arc: Arc) -> Duel? { state.after(gremlin.answer(state, arc)) }
+pub fn after_dip(state: Duel, arc: Arc) -> Duel? { state.after(gremlin.answer(state, arc)) }
 
 // The computer gremlin doesn't look at how many dips are left.
 proof fn spare_dips_do_not_matter(moves: [Move], state: Duel, other: Duel) {
