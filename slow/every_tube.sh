@@ -1,6 +1,7 @@
 #!/bin/sh
-# Solves every tube with fair dips, on either side, and types the solution in. It takes some minutes,
-# so the gate doesn't run it. Run it as `PROGRAM=tmp/main slow/every_tube.sh`, after `stet build`.
+# Solves every tube with fair dips, on either side, and types the solution in. A mechanic's has to
+# use every dip. It takes some minutes, so the gate doesn't run it. Run it as
+# `PROGRAM=tmp/main slow/every_tube.sh`, after `stet build`.
 set -eu
 
 check_tube() {
@@ -8,9 +9,11 @@ check_tube() {
   shift
   lines=$(timeout 10 "$PROGRAM" --side "$side" "$@" --solve) || return 1
   out=$(printf 'list\nhint\n%s\n' "$lines" | timeout 10 "$PROGRAM" --side "$side" "$@") || return 1
-  printf '%s\n' "$out" | awk -v side="$side" '
+  made=$(printf '%s\n' "$lines" | grep -c '^dip' || true)
+  printf '%s\n' "$out" | awk -v side="$side" -v made="$made" '
     length > 80 || /^Impossible|^I didn.t|only holds|only have|no dips left/ { wrong = 1 }
     /^has / && ($2 < 1 || $2 > 40) { wrong = 1 }
+    /^has / && side == "mechanic" && $2 != made { wrong = 1 }
     { last = $0 }
     END { exit wrong || last !~ "The " side " wins!$" }'
 }

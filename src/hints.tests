@@ -9,6 +9,48 @@ test "a mechanic who can't dip any more, or needn't, is told where to patch" {
   expect for_mechanic(beaten, []) == "It's too late, but try sections 1, 2 and 6."
 }
 
+// The computer mechanic loses this duel, and its shortest win has five dips.
+const forgetful_rules = Rules { sections: 8, leaks: 3, bucket: 3, dips: 5, patches: 5 }
+
+fn duel_after_dips(rules: Rules, dips: [(Int, Int)]) -> Duel {
+  var state = Duel.new(rules)
+  for (first, last) in dips { state.record(gremlin.answer(state, Arc { first, last })) }
+  state
+}
+
+test "after the solution's first dips, the hint is its next move" {
+  solved = solution.winning_moves(forgetful_rules) else panic("these are fair dips")
+  dips: List<(Int, Int)> = [(1, 2), (1, 3), (8, 2), (1, 2), (1, 1)]
+  expect List.filled_by(
+    6,
+    made => for_mechanic(duel_after_dips(forgetful_rules, dips[..made]), solved),
+  )
+    == [
+      "Try dip 1 2.",
+      "Try dip 1 3.",
+      "Try dip 8 2.",
+      "Try dip 1 2.",
+      "Try dip 1.",
+      "Patch sections 2, 4, 5, 6 and 7.",
+    ]
+}
+
+test "after any other dip, the hints are the computer's, even if later dips match again" {
+  solved = solution.winning_moves(forgetful_rules) else panic("these are fair dips")
+  var dips: List<(Int, Int)> = [(1, 2), (1, 3), (8, 2), (1, 2), (1, 1)]
+  strayed = each(0..5)
+  dips[strayed] = each((5, 7), dips[(strayed + 1) % 5])
+  state = duel_after_dips(forgetful_rules, dips[..each(strayed + 1..=5)])
+  expect for_mechanic(state, solved) == for_mechanic(state, [])
+}
+
+test "a dip that's made after the solution's last doesn't change where to patch" {
+  rules = Rules { sections: 12, leaks: 3, bucket: 4, dips: 3, patches: 9 }
+  solved = solution.winning_moves(rules) else panic("two dips are fair")
+  expect for_mechanic(duel_after_dips(rules, [(1, 4), (1, 3), (1, 1)]), solved)
+    == "Patch sections 4, 5, 6, 7, 8, 9, 10, 11 and 12."
+}
+
 test "a gremlin is told what each possible answer keeps" {
   expect for_gremlin(Duel.new(small_rules), Arc { first: 1, last: 1 }) == """
     Say 0 to keep 15 placements, 10 with your finger still free.

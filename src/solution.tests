@@ -8,6 +8,31 @@ test "the mechanic's solution is the hinted dips, and then the patches" {
   expect lines(Rules { ..rules, dips: 2 }, :mechanic) is none
 }
 
+// What the computer mechanic does against the computer gremlin, if that wins.
+fn plain_computer_win(rules: Rules) -> List<Move>? {
+  var state = Duel.new(rules), moves = List<Move>()
+  while mechanic.next_dip(state) is some(arc) {
+    moves.push(:dip(arc))
+    state.record(gremlin.answer(state, arc))
+  }
+
+  patches = mechanic.choose_patches(state)
+  if ending.settle(state, patches).winner == :gremlin { return none }
+  moves + [Move.patch(patches)]
+}
+
+test "a mechanic's solution is the computer's win, or else the first of its shortest" (dice: Dice) {
+  rules = dice.rules(max_sections: 10)
+  by_dips = List.filled_by(40, at => plain_computer_win(Rules { ..rules, dips: u16(at + 1) }))
+  shortest = by_dips.filter_map(win => win).min_by(moves => moves.size) else panic("40 dips win")
+  expect shortest_win(rules) == shortest
+  for at, win in by_dips {
+    dips = at + 1
+    fallback: List<Move>? = if dips >= shortest.size - 1 { shortest } else { none }
+    expect winning_moves(Rules { ..rules, dips: u16(dips) }) == (win else fallback)
+  }
+}
+
 // Lists every run of answers after which the computer's patches miss a leak.
 fn all_winning_answers(state: Duel) -> List<List<Size>> {
   arc = mechanic.next_dip(state) else {

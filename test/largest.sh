@@ -21,6 +21,14 @@ for side in mechanic gremlin; do
   for bucket in 1 14 20; do solve_and_win 10 $side $largest --bucket $bucket; done
 done
 
+# The computer mechanic loses these duels, so the hints follow the shortest solution.
+solve_and_win 10 mechanic --sections 20 --leaks 4 --patches 9 --bucket 20
+solve_and_win 10 mechanic --sections 20 --leaks 4 --patches 5 --bucket 20 --dips 14
+
+# That solution is only searched for once, and not for each hint.
+yes hint | head -n 100 | timeout 10 "$PROGRAM" $largest --bucket 20 --dips 14 > out
+test "$(grep -c '^Try dip' out)" = 100
+
 # With no win to find, every run of answers is tried.
 code=0
 timeout 10 "$PROGRAM" --side gremlin $largest --bucket 20 --dips 40 --solve > out 2> err || code=$?
