@@ -10,18 +10,9 @@ pub spec fn can_be_won(rules: Rules, player: Side) -> Bool {
 pub fn dips(rules: Rules, player: Side) -> u16 {
   claim can_be_won(Rules { ..rules, dips: result }, player)
 
-  match player {
-    :mechanic => for_mechanic(rules)
-    :gremlin => for_gremlin(rules)
-  }
-}
-
-fn for_mechanic(rules: Rules) -> u16 {
-  claim can_be_won(Rules { ..rules, dips: result }, :mechanic)
-
-  // There's a solution with fair dips or more, and never with fewer.
+  // A mechanic has a solution with fair dips or more, and never with fewer.
   claim every asked: u16 {
-    if solution.find(Rules { ..rules, dips: asked }, :mechanic) returns found {
+    if player == :mechanic and solution.find(Rules { ..rules, dips: asked }, player) returns found {
       (found is not none) == (asked >= result)
     }
   }
@@ -29,24 +20,26 @@ fn for_mechanic(rules: Rules) -> u16 {
   // No mechanic is shown a solution that makes fewer dips than are fair.
   claim every asked: u16 {
     if asked <= duel.max_dips
-        and solution.find(Rules { ..rules, dips: asked }, :mechanic) is some(:moves(moves)) {
+        and solution.find(Rules { ..rules, dips: asked }, player) is some(:moves(moves)) {
       moves.count(move => move is :dip(_)) >= result
     }
   }
 
-  shortest = solution.shortest_win(rules)
-  fair = u16(solution.dips_made(shortest))
-  prove solution.wins(:moves(shortest), Duel.new(Rules { ..rules, dips: fair }), :mechanic)
-  fair
-}
+  claim every fewer in 0..result {
+    if player == :gremlin { not beats_any_gremlin(Rules { ..rules, dips: u16(fewer) }) }
+  }
 
-// The computer mechanic's choices depend on how many dips it has left, so winning with some number
-// says nothing about the next. That's why this plays a whole duel for each number in turn.
-fn for_gremlin(rules: Rules) -> u16 {
-  claim can_be_won(Rules { ..rules, dips: result }, :gremlin)
-  claim every fewer in 0..result { not beats_any_gremlin(Rules { ..rules, dips: u16(fewer) }) }
-  claim not can_be_won(Rules { ..rules, dips: result + 1 }, :gremlin)
+  claim if player == :gremlin { not can_be_won(Rules { ..rules, dips: result + 1 }, player) }
 
+  if player == :mechanic {
+    shortest = solution.shortest_win(rules)
+    fair = u16(solution.dips_made(shortest))
+    prove solution.wins(:moves(shortest), Duel.new(Rules { ..rules, dips: fair }), player)
+    return fair
+  }
+
+  // The computer mechanic's choices depend on how many dips it has left, so winning with some
+  // number says nothing about the next. That's why this plays a whole duel for each number in turn.
   var tried: u16 = 0  // The mechanic never wins with none.
   while not beats_any_gremlin(Rules { ..rules, dips: tried }) {
     // Every dip costs some placement one of its two lives, so this ends.

@@ -47,7 +47,8 @@ spec fn are_hinted(moves: [Move], state: Duel, solved: [Move]) -> Bool {
 
 // With no dips made, this says that following every hint wins, whenever there's a solution.
 pub proof fn hints_keep_to_the_solution(state: Duel, solved: [Move]) {
-  require state.clues.size < solved.size, has_followed(solved, state)
+  require state.clues.size < solved.size
+  require every dip, clue in state.clues { solved[dip] == Move.dip(clue.arc) }
   decreases solved.size - state.clues.size
 
   spec rest = solved[state.clues.size..]
