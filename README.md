@@ -51,10 +51,19 @@ These options work on either side, with or without `--level`.
 | `--patches` | the leaks to 9, and fewer than the sections | twice the leaks less one, or the sections less one if that's less |
 | `--dips` | 1 to 40, or `fair` | `fair` if any of the four above is given, else the level's |
 
-Fair dips are tight, but you can win with them. As the mechanic, you get the fewest with which
-following every hint wins. As the gremlin, the computer gets one less than the fewest with which no
-answers beat it. On the levels, `--dips fair` gives you 6, 8 and 10, and the computer 5, 9 and 11.
-If you give a number, the duel is played even if you can't win it.
+Fair dips are tight, but you can win with them. As the mechanic, you get as many as the tube's
+*shortest solution* makes. To find that, the computer plays the mechanic with each number of dips
+from 1 to 40, and takes the first of its wins that make the fewest. As the gremlin, the computer
+gets one less than the fewest with which no answers beat it. On the levels, `--dips fair` gives you
+6, 8 and 10, and the computer 5, 9 and 11. If you give a number, the duel is played even if you
+can't win it.
+
+A mechanic's hints are the computer mechanic's moves. If those would lose the duel, and you have
+fair dips or more, the hints follow the shortest solution instead, until you make any other dip. So
+with fair dips or more, following every hint wins. There are two limits:
+
+- A cleverer player may need fewer dips than are fair.
+- The hints only promise a win if you follow them from the first dip.
 
 `--solve` prints the lines that you'd type to win, and reads nothing:
 
@@ -65,8 +74,8 @@ If you give a number, the duel is played even if you can't win it.
     patch 1 3 4 5
 
 For the mechanic those are the hints. For the gremlin they're the winning answers that start with
-the smallest numbers. If the hints lose, or no answers win, it says `No win was found.` and exits
-with 1.
+the smallest numbers. If a mechanic has fewer dips than are fair, or no answers win for a gremlin,
+it says `No win was found.` and exits with 1.
 
 ## What's proved
 
@@ -104,13 +113,17 @@ Options, fair dips and solutions:
 - Unless an option is refused, each number that you give is used as it is, in the duel that's played
   and in the one that's solved.
 - With fair dips, you can beat the computer, on either side.
+- The search finds a solution for a mechanic with fair dips or more, and never with fewer. Whatever
+  dips you ask for, that solution never makes fewer dips than are fair.
+- When a mechanic has a solution, the hints pick its very dips, for as long as you make them, and
+  after the last they go on to patches that are sure to win.
 - The number that's worked out as fair for a gremlin is tight: with one dip more, the computer
   couldn't be beaten.
 - A solution has no move or answer that would be refused, and it beats the computer with its last.
 - If any answers win for the gremlin, the search for a solution finds the ones that start with the
   smallest numbers.
 
-The last four are proved of a duel that's played out in memory, with the same computer players. That
+The last six are proved of a duel that's played out in memory, with the same computer players. That
 it goes the same way when you type it in is only tested.
 
 The proofs start from the options, and from the move or the number that was read from a line. They
@@ -123,8 +136,10 @@ tubes are far too small for the second, but a line is read whole, however long i
 
 - That the levels are as the table says, and that each can be won on either side.
 - Which options are refused, and what the tube is when one is left out.
-- That a mechanic's solution is the hints, and is found whenever they win, and so that a mechanic's
-  fair dips are the fewest that do.
+- Which solution a mechanic gets: the computer's own win if it has one, or else the first of its
+  shortest with 1 to 40 dips. That the last hint names the same patches as the solution.
+- That the hints are the computer mechanic's once you've made any other dip, or if there's no
+  solution.
 - That the duel gets the very number of dips that was worked out as fair, and that `--solve` prints
   a solution whenever the search would find one.
 - How long the prompts and the solution take (test/largest.sh).
@@ -139,4 +154,4 @@ tubes are far too small for the second, but a line is read whole, however long i
 A referee in src/referee.tests, which shares no code with the game, follows generated games on every
 level, on generated tubes and on either side, and checks each printed line from the first board to
 the verdict. slow/every_tube.sh solves all 5,644 tubes on both sides with fair dips, and types each
-solution in.
+solution in. It also checks that a mechanic's solution uses every fair dip.
