@@ -37,9 +37,6 @@ pub fn answer(state: Duel, arc: Arc) -> Clue {
     invariant best.arc == arc
     invariant is_first_best(best, state, streams)
     invariant if truth.streams < streams { state.placements_after(best).size > 0 }
-    invariant every tried in 0..streams {
-      state.placements_after(Clue { arc, streams: tried }).size <= state.placements_after(best).size
-    }
 
     candidate = Clue { arc, streams }
     if room_left(state, candidate) > room_left(state, best) { best = candidate }

@@ -142,7 +142,7 @@ fn computer_win(state: Duel) -> List<Move>? {
 
 pub fn after_dip(state: Duel, arc: Arc) -> Duel? { state.after(gremlin.answer(state, arc)) }
 
-// The computer gremlin doesn't look at how many dips are left.
+// A win carries over to any duel on the same tube that has enough dips for it.
 proof fn spare_dips_do_not_matter(moves: [Move], state: Duel, other: Duel) {
   require duel.differ_only_in_dips(state, other)
   decreases moves.size
@@ -151,6 +151,7 @@ proof fn spare_dips_do_not_matter(moves: [Move], state: Duel, other: Duel) {
   }
 
   if moves.size > 0 and moves[0] is :dip(arc) {
+    // Both duels get the same answer.
     gremlin.dips_left_are_ignored(state, other, arc)
     if after_dip(state, arc) is some(next) and after_dip(other, arc) is some(other_next) {
       spare_dips_do_not_matter(moves[1..], next, other_next)
