@@ -1,52 +1,35 @@
 # Notes
 
-## Open questions about the spec
-None.
-
 ## Rules that must always hold
 1. Some placement of the leaks always fits all the answers, with at most one stream hidden, once.
 2. A gremlin's answer is refused if it's impossible, and only then. A refusal costs nothing.
 3. The computer gremlin gives the answer that leaves the most placements.
-4. A duel ends by showing me leaks and a cover-up that explain every answer.
+4. A duel ends by showing me leaks and a cover-up that explain every answer. If it says that the
+   finger was never used, those leaks make exactly the streams that were answered in every dip.
 5. The mechanic wins if no placement that fits has a leak outside the patches, and only then.
 6. Nobody gets more dips or patches than the duel gives, or dips more than the bucket holds.
-7. I can win every level, on either side.
-8. With fair dips I can win, on every tube and either side.
-9. What `--solve` prints wins when I type it into the same duel.
-10. A value that I give for an option is never adjusted. It's used, or else it's refused.
-11. When the ending says that the finger was never used, the leaks that it shows make exactly the
-    streams that were answered in every dip.
-12. As the mechanic, with fair dips or more, following every hint wins, and `--solve` prints those
-    very moves.
-13. Whatever dips I ask for, a mechanic's solution never makes fewer dips than are fair.
-
-Rules 1 to 6 and 11 to 13 hold on every tube, and not just on the levels.
+7. On either side, I can win every level, and every tube with fair dips. What `--solve` prints wins
+   when I type it into the same duel. As the mechanic, with fair dips or more, following every hint
+   wins, and `--solve` prints those very moves.
+8. Whatever dips I ask for, a mechanic's solution never makes fewer dips than are fair.
+9. A value that I give for an option is never adjusted. It's used, or else it's refused.
 
 ## Other rules
 - A section has at most one leak.
-- An answer is a count of streams, with one for each leak.
 - A "possibility" is a placement of the leaks. It counts once, however many holes the finger could
   have covered.
-- The patches all go on together, and that ends the duel.
 - Bare numbers are always a dip, even after "Where do you patch?" Only `patch 12` patches.
-- A line that I type has no longest length.
+- The mechanic may patch before the dips run out, and needn't use every patch. A section that's
+  named twice takes one patch.
 - Of answers that leave equally many placements, the computer gremlin picks the one that leaves the
   most with its finger still free, and then the one with the fewest streams.
 - Neither computer player is random, so a tube is a puzzle that plays the same way each time.
-- A human gremlin never says when the finger was used. The program works that out at the end, and
-  says so if the leaks that it shows need no cover-up.
-- The ending shows a placement that bears out the verdict: one with an unpatched leak if the gremlin
-  wins, and any if the mechanic wins or the duel is abandoned. Of those, it shows the first that
-  `list` gives without brackets. If they all need the cover-up, it shows the one whose highest leak
-  is lowest, then its next highest, and so on. The plain story never changes who wins, so a gremlin
-  that only escapes by a cover-up is shown one, on either side.
-- The mechanic may patch before the dips run out, and needn't use every patch. A section that's
-  named twice takes one patch.
-- The computer mechanic patches as soon as that's sure to win.
 - A dip that's refused doesn't take a mechanic's hints off the solution, and nor does a dip made
   without asking for the hint, if it's the solution's next.
-- Quitting, or the end of the input, still shows an explanation, but nobody wins. Ctrl-C stops the
-  game at once, with no explanation.
+- A human gremlin never says when the finger was used. The program works that out at the end.
+- If every placement that the ending could show needs the cover-up, it shows the one whose highest
+  leak is lowest, then its next highest, and so on.
+- Ctrl-C stops the game at once, with no explanation.
 - The exit code is 0 whoever wins, and 2 for a wrong option. If reading the input fails, the duel
   is abandoned and explained, and then the game reports the error and exits with 1.
 - A wrong option is told the range that it has on this tube, so `--level hard --patches 2` is told
