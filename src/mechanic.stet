@@ -4,6 +4,10 @@ import ./duel { Duel, Rules, max_leaks }
 import ./ending { are_allowed, are_sure_to_win, is_cornered }
 import ./tube { Arc }
 
+// No duel starts with more lives than this (see `lives`), and every dip costs one. So with this
+// many dips, the computer mechanic corners any gremlin.
+pub const max_lives = 2 * duel.max_placements
+
 type SectionBits = u32  // Bit n stands for section n.
 
 // A placement, in a form that's quick to score against each dip.
@@ -110,7 +114,7 @@ spec fn lives(leaks: [Int], answers: [Clue]) -> Int {
 
 // A loose bound on the dips that it takes to corner any gremlin.
 pub spec fn lives_left(state: Duel) -> Int {
-  claim 1 <= result <= 2 * duel.max_placements
+  claim 1 <= result <= max_lives
 
   state.placements.sum(leaks => lives(leaks, state.clues))
 }

@@ -99,9 +99,9 @@ pub fn shortest_win(rules: Rules) -> List<Move> { shortest_win_from(Rules { ..ru
 // Tries these dips and more. The computer wins every tube with `max_dips`, but that isn't proved,
 // so if it lost, the search would go on to its next win.
 fn shortest_win_from(rules: Rules) -> List<Move> {
-  proved require rules.dips <= 2 * duel.max_placements
+  proved require rules.dips <= mechanic.max_lives
   claim wins_if_they_fit(result, rules)
-  claim 1 <= dips_made(result) <= 2 * duel.max_placements
+  claim 1 <= dips_made(result) <= mechanic.max_lives
   claim every asked: u16 {
     if rules.dips <= asked <= max(duel.max_dips, dips_made(result))
         and computer_win(Duel.new(Rules { ..rules, dips: asked })) is some(moves) {
