@@ -6,16 +6,16 @@ import ./ending
 import ./gremlin
 import ./mechanic
 import ./messages
-import ./solution
+import ./solution { Solution }
 import ./tube { Arc }
 
 const screen_width = 80
 const narrow_column = 12
 const wide_column = 14
 
-// `solved` is what --solve prints for this duel, which may be nothing.
-pub fn for_mechanic(state: Duel, solved: [Move]) -> Text {
-  if next_dip(state, solved) is some(arc) { return "Try {Move.dip(arc).line()}." }
+// `found` is the solution that --solve prints for this duel, if there is one.
+pub fn for_mechanic(state: Duel, found: Solution?) -> Text {
+  if next_dip(state, found) is some(arc) { return "Try {Move.dip(arc).line()}." }
 
   patches = messages.section_list(mechanic.choose_patches(state))
   if mechanic.can_win_now(state) { "Patch {patches}." } else { "It's too late, but try {patches}." }
@@ -23,39 +23,44 @@ pub fn for_mechanic(state: Duel, solved: [Move]) -> Text {
 
 // Follows the solution for as long as the player does, and otherwise asks the computer mechanic.
 // Returns none when it's time to patch.
-fn next_dip(state: Duel, solved: [Move]) -> Arc? {
-  if solved.get(state.clues.size) is some(:dip(arc)) and has_followed(solved, state) { return arc }
+fn next_dip(state: Duel, found: Solution?) -> Arc? {
+  if found is some(:moves(moves))
+      and moves.get(state.clues.size) is some(:dip(arc))
+      and has_followed(moves, state) {
+    return arc
+  }
+
   mechanic.next_dip(state)
 }
 
-fn has_followed(solved: [Move], state: Duel) -> Bool {
-  every dip, clue in state.clues { solved.get(dip) == Move.dip(clue.arc) }
+fn has_followed(moves: [Move], state: Duel) -> Bool {
+  every dip, clue in state.clues { moves.get(dip) == Move.dip(clue.arc) }
 }
 
 // The hints give these very dips, one after another, and then name patches that are sure to win.
-spec fn are_hinted(moves: [Move], state: Duel, solved: [Move]) -> Bool {
+spec fn are_hinted(moves: [Move], state: Duel, found: Solution) -> Bool {
   decreases moves.size
 
   if moves.size == 0 { return false }
   match moves[0] {
-    :dip(arc) => next_dip(state, solved) == arc
+    :dip(arc) => next_dip(state, found) == arc
       and solution.after_dip(state, arc) is some(next)
-      and are_hinted(moves[1..], next, solved)
-    :patch(_) => next_dip(state, solved) is none and ending.is_cornered(state)
+      and are_hinted(moves[1..], next, found)
+    :patch(_) => next_dip(state, found) is none and ending.is_cornered(state)
   }
 }
 
 // With no dips made, this says that following every hint wins, whenever there's a solution.
-pub proof fn hints_keep_to_the_solution(state: Duel, solved: [Move]) {
-  require state.clues.size < solved.size
-  require every dip, clue in state.clues { solved[dip] == Move.dip(clue.arc) }
-  decreases solved.size - state.clues.size
+pub proof fn hints_keep_to_the_solution(state: Duel, moves: List<Move>) {
+  require state.clues.size < moves.size
+  require every dip, clue in state.clues { moves[dip] == Move.dip(clue.arc) }
+  decreases moves.size - state.clues.size
 
-  spec rest = solved[state.clues.size..]
-  claim if solution.moves_win(rest, state) { are_hinted(rest, state, solved) }
+  spec rest = moves[state.clues.size..]
+  claim if solution.moves_win(rest, state) { are_hinted(rest, state, :moves(moves)) }
 
   if rest.size > 1 and rest[0] is :dip(arc) and solution.after_dip(state, arc) is some(next) {
-    hints_keep_to_the_solution(next, solved)
+    hints_keep_to_the_solution(next, moves)
   }
 }
 

@@ -3,10 +3,10 @@ import ./helpers { clue, duel_after, small_rules }
 
 test "a mechanic who can't dip any more, or needn't, is told where to patch" {
   cornered = duel_after(small_rules, [clue(1, 3, 0), clue(1, 3, 0)])
-  expect for_mechanic(cornered, []) == "Patch sections 4, 5 and 6."
+  expect for_mechanic(cornered, none) == "Patch sections 4, 5 and 6."
 
   beaten = duel_after(Rules { ..small_rules, dips: 1 }, [clue(6, 6, 1)])
-  expect for_mechanic(beaten, []) == "It's too late, but try sections 1, 2 and 6."
+  expect for_mechanic(beaten, none) == "It's too late, but try sections 1, 2 and 6."
 }
 
 // The computer mechanic loses this duel, and its shortest win has five dips.
@@ -19,11 +19,11 @@ fn duel_after_dips(rules: Rules, dips: [(Int, Int)]) -> Duel {
 }
 
 test "after the solution's first dips, the hint is its next move" {
-  solved = solution.winning_moves(forgetful_rules) else panic("these are fair dips")
+  found = solution.find(forgetful_rules, :mechanic) else panic("these are fair dips")
   dips: List<(Int, Int)> = [(1, 2), (1, 3), (8, 2), (1, 2), (1, 1)]
   expect List.filled_by(
     6,
-    made => for_mechanic(duel_after_dips(forgetful_rules, dips[..made]), solved),
+    made => for_mechanic(duel_after_dips(forgetful_rules, dips[..made]), found),
   )
     == [
       "Try dip 1 2.",
@@ -36,18 +36,18 @@ test "after the solution's first dips, the hint is its next move" {
 }
 
 test "after any other dip, the hints are the computer's, even if later dips match again" {
-  solved = solution.winning_moves(forgetful_rules) else panic("these are fair dips")
+  found = solution.find(forgetful_rules, :mechanic) else panic("these are fair dips")
   var dips: List<(Int, Int)> = [(1, 2), (1, 3), (8, 2), (1, 2), (1, 1)]
   strayed = each(0..5)
   dips[strayed] = each((5, 7), dips[(strayed + 1) % 5])
   state = duel_after_dips(forgetful_rules, dips[..each(strayed + 1..=5)])
-  expect for_mechanic(state, solved) == for_mechanic(state, [])
+  expect for_mechanic(state, found) == for_mechanic(state, none)
 }
 
 test "a dip that's made after the solution's last doesn't change where to patch" {
   rules = Rules { sections: 12, leaks: 3, bucket: 4, dips: 3, patches: 9 }
-  solved = solution.winning_moves(rules) else panic("two dips are fair")
-  expect for_mechanic(duel_after_dips(rules, [(1, 4), (1, 3), (1, 1)]), solved)
+  found = solution.find(rules, :mechanic) else panic("two dips are fair")
+  expect for_mechanic(duel_after_dips(rules, [(1, 4), (1, 3), (1, 1)]), found)
     == "Patch sections 4, 5, 6, 7, 8, 9, 10, 11 and 12."
 }
 

@@ -3,7 +3,7 @@ import io
 import ./duel { Duel, Rules }
 import ./ending { Side }
 import ./options { Options }
-import ./play
+import ./play { Role }
 import ./solution { Solution }
 
 spec fn is_described(rules: Rules, side: Side) -> Bool {
@@ -16,23 +16,23 @@ fn main() -> u8 {
   claim never panics except ["deep recursion"]
 
   // The duel that's played and the one that's solved are both the one that the options describe.
-  claim before play.run(played, side, _) { is_described(played, side) }
-  claim before print_solution(solved, side) { is_described(solved, side) }
+  claim before play.run(played, role) { is_described(played, role.side()) }
+  claim before print_solution(asked, side) { is_described(asked, side) }
 
-  // A mechanic's hints are given the very moves that --solve would print.
-  claim before play.run(played, side, followed) {
-    if solution.find(played, side) is some(:moves(moves)) {
-      followed == moves
-    } else {
-      followed.is_empty()
-    }
+  // A mechanic's hints are given the very solution that --solve would print.
+  claim before play.run(played, role) {
+    if role is :mechanic(found) { found == solution.find(played, :mechanic) }
   }
 
   given = cli.read<Options>("puncture") catch e { return cli.report(e) }
   rules = given.rules() catch e { return cli.report(cli.invalid("puncture", "{e}")) }
   if given.solve { return print_solution(rules, given.side) }
-  solved = if given.side == :mechanic { solution.winning_moves(rules) else [] } else { [] }
-  play.run(rules, given.side, solved)
+  role: Role = match given.side {
+    :mechanic => :mechanic(solution.find(rules, :mechanic))
+    :gremlin => :gremlin
+  }
+
+  play.run(rules, role)
   0
 }
 

@@ -2,27 +2,42 @@
 import io
 import ./board
 import ./clues { Clue, Story }
-import ./commands { Move }
+import ./commands
 import ./duel { Duel, Rules }
 import ./ending { Side }
 import ./gremlin
 import ./hints
 import ./mechanic
 import ./messages
+import ./solution { Solution }
 import ./tube { Arc, Placement }
 
 const cornered_prompt = "The gremlin is cornered! Where do you patch?"
 
-// The player's side, where the player's lines come from, and the moves that the hints follow.
-type Player { side: Side, input: io.Reader, solved: List<Move> }
+// The side that the player takes. A mechanic comes with the solution for its hints to follow, if
+// there is one, since that can be too slow to find between two prompts.
+pub type Role = mechanic(Solution?) | gremlin
+
+// What the player is asked for, with all that a hint about it needs.
+type Question = next_move(Solution?) | streams_in(Arc)
+
+// The player's side, and where the player's lines come from.
+type Player { side: Side, input: io.Reader }
+
+pub fn Role.side(self) -> Side {
+  match self {
+    :mechanic(_) => :mechanic
+    :gremlin => :gremlin
+  }
+}
 
 spec fn has_every_answer(state: Duel) -> Bool {
   every Duel.record(recorded, _) returned _ { recorded.clues.is_prefix_of(state.clues) }
 }
 
-// `solved` is the solution for a mechanic's hints to follow, if there is one. It can be too slow to
-// find between two prompts.
-pub fn run(rules: Rules, side: Side, solved: [Move]) {
+pub fn run(rules: Rules, role: Role) {
+  spec side = role.side()
+
   // There's one duel, under these rules, and no answer is ever taken back.
   claim before Duel.record(state, _) { state.rules == rules and has_every_answer(state) }
 
@@ -41,8 +56,8 @@ pub fn run(rules: Rules, side: Side, solved: [Move]) {
   }
 
   // Every hint for a mechanic is about this duel as it stands, and is given the solution.
-  claim before hints.for_mechanic(state, followed) {
-    state.rules == rules and has_every_answer(state) and followed == solved
+  claim before hints.for_mechanic(state, found) {
+    state.rules == rules and has_every_answer(state) and role == :mechanic(found)
   }
 
   // Even a game that fails ends with an explanation, and one that's true to the answers.
@@ -102,10 +117,10 @@ pub fn run(rules: Rules, side: Side, solved: [Move]) {
     }
   }
 
-  var player = Player { side, input: io.stdin(), solved }, state = Duel.new(rules)
-  Console.print("{messages.introduction(rules)}\n\n{messages.help(rules, side)}")
-  patches = match side {
-    :mechanic => play_mechanic(edit player, edit state)
+  var player = Player { side: role.side(), input: io.stdin() }, state = Duel.new(rules)
+  Console.print("{messages.introduction(rules)}\n\n{messages.help(rules, player.side)}")
+  patches = match role {
+    :mechanic(found) => play_mechanic(edit player, edit state, found)
     :gremlin => play_gremlin(edit player, edit state)
   } catch error {
     show_ending(state, placed: none)
@@ -116,7 +131,7 @@ pub fn run(rules: Rules, side: Side, solved: [Move]) {
 }
 
 // Returns the patches, or none if the player leaves first.
-fn play_mechanic(edit player: Player, edit state: Duel) -> List<Int>? {
+fn play_mechanic(edit player: Player, edit state: Duel, found: Solution?) -> List<Int>? {
   claim if succeeds { (result is none) == (Player.ask returned none) }
 
   // Each dip that's read is put to the gremlin, and no other is.
@@ -127,10 +142,11 @@ fn play_mechanic(edit player: Player, edit state: Duel) -> List<Int>? {
   claim before dip_against_computer(_, arc) { last commands.parse_move returned some(:dip(arc)) }
 
   Console.print("\n{board.during_play(state)}\n{messages.status(state)}")
+  question = Question.next_move(found)
   loop {
     invariant has_every_answer(state)
 
-    line = try player.ask(state, mechanic_prompt(state), open_dip: none)
+    line = try player.ask(state, mechanic_prompt(state), question)
     match commands.parse_move(line) {
       some(:dip(arc)) => dip_against_computer(edit state, arc)
       some(:patch(patches)) => {
@@ -194,7 +210,7 @@ fn play_gremlin(edit player: Player, edit state: Duel) -> List<Int>? {
     loop {
       invariant has_every_answer(state)  // A refused answer isn't recorded.
 
-      line = try player.ask(state, prompt, open_dip: arc)
+      line = try player.ask(state, prompt, :streams_in(arc))
       if record_answer(edit state, arc, line) { break }
     }
   }
@@ -232,9 +248,8 @@ fn record_answer(edit state: Duel, arc: Arc, line: Str) -> Bool {
 }
 
 // Prompts until the player types something other than a request for help. Returns it trimmed and
-// in lower case, or none if the player quits or the input ends. `open_dip` is what a gremlin has
-// to answer.
-fn Player.ask(edit self, state: Duel, prompt: Str, open_dip: Arc?) -> Text? {
+// in lower case, or none if the player quits or the input ends.
+fn Player.ask(edit self, state: Duel, prompt: Str, question: Question) -> Text? {
   loop {
     Console.print(prompt)
     line = (try @input.read_line()).utf8_lossy().trim().lower_ascii()
@@ -243,13 +258,10 @@ fn Player.ask(edit self, state: Duel, prompt: Str, open_dip: Arc?) -> Text? {
       "quit" => return none
       "help" => Console.print(messages.help(state.rules, @side))
       "list" => Console.print(hints.placements(state))
-      "hint" => Console.print(
-        if open_dip is some(arc) {
-          hints.for_gremlin(state, arc)
-        } else {
-          hints.for_mechanic(state, @solved)
-        }
-      )
+      "hint" => Console.print(match question {
+        :next_move(found) => hints.for_mechanic(state, found)
+        :streams_in(arc) => hints.for_gremlin(state, arc)
+      })
       else => return line
     }
   }

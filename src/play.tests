@@ -22,12 +22,12 @@ with Stdin = BrokenInput {}, Console = FakeStdout.new(), Disk = FakeDisk.new()
 
 test "a duel whose input breaks is still explained, and then the failure is reported" {
   covered = "In dip 1, the gremlin held its finger over section 1 (X)."
-  (side, typed, leak, finger) = each(
-    (Side.mechanic, "dip 1 6\ndip 7 12\n", 1, covered),
-    (Side.gremlin, "0\n0\n", 11, "The gremlin never used its finger."),
+  (role, typed, leak, finger) = each(
+    (Role.mechanic(none), "dip 1 6\ndip 7 12\n", 1, covered),
+    (Role.gremlin, "0\n0\n", 11, "The gremlin never used its finger."),
   )
   Stdin.unread.extend(typed)
-  expect run(Level.easy.rules(side), side, solved: []) fails io.Error { reason: :other, .. }
+  expect run(Level.easy.rules(role.side()), role) fails io.Error { reason: :other, .. }
   expect Console.out.ends_with("""
     The leak was in section {leak}.
     {finger}

@@ -83,7 +83,7 @@ pub fn Solution.lines(self) -> List<Text> {
 
 // Returns the computer mechanic's moves if they win, or else the shortest solution if there are
 // enough dips for it.
-pub fn winning_moves(rules: Rules) -> List<Move>? {
+fn winning_moves(rules: Rules) -> List<Move>? {
   claim if result is some(moves) { moves_win(moves, Duel.new(rules)) }
 
   if computer_win(Duel.new(rules)) is some(moves) { return moves }
