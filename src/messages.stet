@@ -1,10 +1,16 @@
-// What the program says to the player.
+// What the player is told in a duel, from its introduction to its verdict. The board is drawn by
+// board.stet, and the replies to `hint` and `list` are in hints.stet.
 import ./board
-import ./clues { Story }
+import ./clues { Clue, Story }
 import ./commands { Move }
 import ./duel { Duel, Refusal, Rules }
 import ./ending { BadPatches, Side }
+import ./mechanic
 import ./tube { Arc }
+
+const cornered_prompt = "The gremlin is cornered! Where do you patch?"
+pub const unknown_answer = "I didn't understand that. Try a number, such as 0 or 1, or help."
+pub const abandoned = "The repair is abandoned."
 
 pub fn introduction(rules: Rules) -> Text {
   leaks = rules.leaks.with_noun("section leaks", "sections leak")
@@ -59,11 +65,6 @@ fn mechanic_help(rules: Rules) -> Text {
     """
 }
 
-pub fn unknown_move(rules: Rules) -> Text {
-  dip = Move.dip(example_dip(rules)).line()
-  "I didn't understand that. Try {dip}, patch {example_patch(rules)} or help."
-}
-
 fn example_dip(rules: Rules) -> Arc {
   claim duel.fits_bucket(result, rules)
 
@@ -88,7 +89,18 @@ fn example_patch(rules: Rules) -> Int {
   min(7, rules.sections)
 }
 
-pub fn status(state: Duel) -> Text {
+// The board and the status, after a blank line. `open_dip` is one that a gremlin has yet to answer.
+pub fn position(state: Duel, open_dip: Arc? = none) -> Text {
+  rows = if open_dip is some(arc) {
+    board.with_open_dip(state, arc)
+  } else {
+    board.during_play(state)
+  }
+
+  "\n{rows}\n{status(state)}"
+}
+
+fn status(state: Duel) -> Text {
   honest = clues.count_without_cover_up(state.placements, state.clues)
   finger = if honest == 0 {
     "the finger is spent"
@@ -102,8 +114,35 @@ pub fn status(state: Duel) -> Text {
   "{fitting}, {finger}. {state.dips_left().with_noun("dip", "dips")} left."
 }
 
-pub fn arc_name(arc: Arc) -> Text {
-  if arc.first == arc.last { "section {arc.first}" } else { "sections {arc.first} to {arc.last}" }
+pub fn mechanic_prompt(state: Duel) -> Str {
+  claim (result == cornered_prompt) == ending.is_cornered(state)
+
+  if mechanic.can_win_now(state) {
+    cornered_prompt
+  } else if state.dips_left() == 0 {
+    "The bucket is dry. Where do you patch?"
+  } else {
+    "Dip or patch?"
+  }
+}
+
+pub fn gremlin_prompt(arc: Arc) -> Text {
+  "The mechanic dips {arc_name(arc)}. How many streams does it see?"
+}
+
+pub fn answered_dip(clue: Clue) -> Text {
+  "You dip {arc_name(clue.arc)}: {board.bubbles(clue.streams)}."
+}
+
+pub fn computer_patches(patches: [Int]) -> Text {
+  proved require not patches.is_empty()
+
+  "The mechanic patches {section_list(patches)}."
+}
+
+pub fn unknown_move(rules: Rules) -> Text {
+  dip = Move.dip(example_dip(rules)).line()
+  "I didn't understand that. Try {dip}, patch {example_patch(rules)} or help."
 }
 
 pub fn refusal(reason: Refusal, rules: Rules) -> Text {
@@ -157,6 +196,10 @@ pub fn section_list(sections: [Int]) -> Text {
   if sections.size == 1 { return "section {last}" }
   others = sections[..sections.size - 1].map(section => "{section}")
   "sections {others.join(", ")} and {last}"
+}
+
+fn arc_name(arc: Arc) -> Text {
+  if arc.first == arc.last { "section {arc.first}" } else { "sections {arc.first} to {arc.last}" }
 }
 
 fn bucket_size(rules: Rules) -> Text { rules.bucket.with_noun("section", "sections") }

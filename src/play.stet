@@ -1,6 +1,6 @@
-// The conversation with the player, a whole line at a time.
+// The conversation with the player, a whole line at a time. Its words are in messages.stet and
+// hints.stet.
 import io
-import ./board
 import ./clues { Clue, Story }
 import ./commands
 import ./duel { Duel, Rules }
@@ -11,8 +11,6 @@ import ./mechanic
 import ./messages
 import ./solution { Solution }
 import ./tube { Arc, Placement }
-
-const cornered_prompt = "The gremlin is cornered! Where do you patch?"
 
 // The side that the player takes. A mechanic comes with the solution for its hints to follow, if
 // there is one, since that can be too slow to find between two prompts.
@@ -141,12 +139,12 @@ fn play_mechanic(edit player: Player, edit state: Duel, found: Solution?) -> Lis
 
   claim before dip_against_computer(_, arc) { last commands.parse_move returned some(:dip(arc)) }
 
-  Console.print("\n{board.during_play(state)}\n{messages.status(state)}")
+  Console.print(messages.position(state))
   question = Question.next_move(found)
   loop {
     invariant has_every_answer(state)
 
-    line = try player.ask(state, mechanic_prompt(state), question)
+    line = try player.ask(state, messages.mechanic_prompt(state), question)
     match commands.parse_move(line) {
       some(:dip(arc)) => dip_against_computer(edit state, arc)
       some(:patch(patches)) => {
@@ -159,18 +157,6 @@ fn play_mechanic(edit player: Player, edit state: Duel, found: Solution?) -> Lis
       }
       none => Console.print(messages.unknown_move(state.rules))
     }
-  }
-}
-
-fn mechanic_prompt(state: Duel) -> Str {
-  claim (result == cornered_prompt) == ending.is_cornered(state)
-
-  if mechanic.can_win_now(state) {
-    cornered_prompt
-  } else if state.dips_left() == 0 {
-    "The bucket is dry. Where do you patch?"
-  } else {
-    "Dip or patch?"
   }
 }
 
@@ -189,8 +175,8 @@ fn dip_against_computer(edit state: Duel, arc: Arc) {
 
   clue = gremlin.answer(state, arc)
   state.record(clue) catch _ { panic("the computer gremlin's answer is possible") }
-  Console.print("You dip {messages.arc_name(arc)}: {board.bubbles(clue.streams)}.")
-  Console.print("\n{board.during_play(state)}\n{messages.status(state)}")
+  Console.print(messages.answered_dip(clue))
+  Console.print(messages.position(state))
 }
 
 // Returns the computer's patches, or none if the player leaves first.
@@ -205,19 +191,18 @@ fn play_gremlin(edit player: Player, edit state: Duel) -> List<Int>? {
     // The prover doesn't always find this by itself.
     invariant has_every_answer(state)
 
-    Console.print("\n{board.with_open_dip(state, arc)}\n{messages.status(state)}")
-    prompt = "The mechanic dips {messages.arc_name(arc)}. How many streams does it see?"
+    Console.print(messages.position(state, open_dip: arc))
     loop {
       invariant has_every_answer(state)  // A refused answer isn't recorded.
 
-      line = try player.ask(state, prompt, :streams_in(arc))
+      line = try player.ask(state, messages.gremlin_prompt(arc), :streams_in(arc))
       if record_answer(edit state, arc, line) { break }
     }
   }
 
   patches = mechanic.choose_patches(state)
-  Console.print("\n{board.during_play(state)}\n{messages.status(state)}")
-  Console.print("The mechanic patches {messages.section_list(patches)}.")
+  Console.print(messages.position(state))
+  Console.print(messages.computer_patches(patches))
   patches
 }
 
@@ -235,7 +220,7 @@ fn record_answer(edit state: Duel, arc: Arc, line: Str) -> Bool {
   }
 
   streams = commands.parse_streams(line) else {
-    Console.print("I didn't understand that. Try a number, such as 0 or 1, or help.")
+    Console.print(messages.unknown_answer)
     return false
   }
 
@@ -273,7 +258,7 @@ fn show_ending(state: Duel, placed: List<Int>?) {
   outcome = ending.settle(state, patches) catch _ { panic("the patches have been checked") }
   Console.print("\n{messages.explanation(state, outcome.story, patches)}")
   if placed is none {
-    Console.print("The repair is abandoned.")
+    Console.print(messages.abandoned)
   } else {
     Console.print(messages.verdict(outcome.winner, outcome.story, patches))
   }
