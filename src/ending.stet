@@ -97,6 +97,26 @@ fn plainest_story(placements: [Placement], answers: [Clue]) -> Story {
   clues.story_for(honest.min() else placements[0], answers)
 }
 
+// What `is_credible` means for an ending that says that the finger was never used: every leak under
+// water made a stream, in every dip.
+pub proof fn unused_finger_hides_nothing(story: Story, state: Duel) {
+  require is_credible(story, state), story.cover_up is none
+  claim every clue in state.clues {
+    clue.streams == story.leaks.count(leak => clue.arc.has(leak))
+  }
+}
+
+// What `is_plainest` means for a duel that's abandoned: with no patches, the ending only has a
+// cover-up if no story can do without one.
+pub proof fn no_patches_pass_over_no_story(story: Story, state: Duel) {
+  require is_plainest(story, [], state)
+  claim every plain: Story {
+    if is_credible(plain, state) and plain.cover_up is none {
+      story.cover_up is none and story.leaks <= plain.leaks
+    }
+  }
+}
+
 // Patches are sure to win exactly when they cover every suspect.
 pub proof fn suspects_need_patches(patches: [Int], state: Duel) {
   claim are_sure_to_win(patches, state)

@@ -1,7 +1,7 @@
 // The conversation with the player, a whole line at a time. Its words are in messages.stet and
 // hints.stet.
 import io
-import ./clues { Clue, Story }
+import ./clues { Clue }
 import ./commands
 import ./duel { Duel, Rules }
 import ./ending { Side }
@@ -9,6 +9,7 @@ import ./gremlin
 import ./hints
 import ./mechanic
 import ./messages
+import ./promises { has_every_answer, is_the_duel }
 import ./solution { Solution }
 import ./tube { Arc, Placement }
 
@@ -29,90 +30,37 @@ pub fn Role.side(self) -> Side {
   }
 }
 
-spec fn has_every_answer(state: Duel) -> Bool {
-  every Duel.record(recorded, _) returned _ { recorded.clues.is_prefix_of(state.clues) }
-}
-
 pub fn run(rules: Rules, role: Role) {
-  spec side = role.side()
-
-  // There's one duel, under these rules, and no answer is ever taken back.
-  claim before Duel.record(state, _) { state.rules == rules and has_every_answer(state) }
-
-  // Against a player, every answer that counts is one that leaves the most placements.
+  // Every answer and every mechanic's hint belongs to the one duel, and the hint has the solution.
   claim before Duel.record(state, clue) {
-    if side == :mechanic { gremlin.leaves_the_most(clue, state) }
+    is_the_duel(state, rules) and promises.computer_plays_well(clue, state, role.side())
   }
 
-  // The computer mechanic dips until it's sure to win or has no dips left, and no longer.
-  claim before Duel.record(state, _) {
-    if side == :gremlin { not ending.is_cornered(state) }
+  claim before hints.for_mechanic(state, found) {
+    is_the_duel(state, rules) and role == :mechanic(found)
   }
 
+  // The computer only picks patches once it's sure to win or has no dips left.
   claim before mechanic.choose_patches(state) {
     ending.is_cornered(state) or state.dips_left() == 0
-  }
-
-  // Every hint for a mechanic is about this duel as it stands, and is given the solution.
-  claim before hints.for_mechanic(state, found) {
-    state.rules == rules and has_every_answer(state) and role == :mechanic(found)
   }
 
   // Even a game that fails ends with an explanation, and one that's true to the answers.
   claim messages.explanation called
   claim before messages.explanation(state, story, patches) {
-    state.rules == rules
-      and has_every_answer(state)
-      and ending.is_credible(story, state)
-      and clues.is_cover_up_real(story, state.clues)
-      and ending.are_allowed(patches, rules)
+    is_the_duel(state, rules) and promises.is_true_ending(story, patches, state)
   }
 
-  // Nobody is told of a cover-up that the ending can do without.
-  claim before messages.explanation(state, story, patches) {
-    ending.is_plainest(story, patches, state)
-  }
-
-  // If the finger was never used, then every leak under water made a stream, in every dip.
-  claim before messages.explanation(state, story, _) {
-    if story.cover_up is none {
-      every clue in state.clues {
-        clue.streams == story.leaks.count(leak => clue.arc.has(leak))
-      }
-    }
-  }
-
-  // A duel that's abandoned only has a cover-up if no story can do without one.
+  // An abandoned duel has no patches. With any, `is_plainest` could pass over a plain story.
   claim if messages.verdict never called {
-    every messages.explanation(state, story, _) returned _ {
-      every plain: Story {
-        if ending.is_credible(plain, state) and plain.cover_up is none {
-          story.cover_up is none and story.leaks <= plain.leaks
-        }
-      }
-    }
+    every messages.explanation(_, _, patches) returned _ { patches.is_empty() }
   }
 
-  // There's a verdict unless the player leaves.
+  // There's a verdict unless the player leaves, and it's the right one.
   claim if succeeds { (messages.verdict called) != (Player.ask returned none) }
-
-  // The patches that are judged are the ones that the mechanic named.
-  claim before messages.verdict(_, _, patches) {
-    match side {
-      :mechanic => last commands.parse_move returned some(:patch(patches))
-      :gremlin => last mechanic.choose_patches returned patches
-    }
-  }
-
-  // The verdict is about the leaks and the patches that were just shown.
   claim before messages.verdict(winner, story, patches) {
-    any messages.explanation(state, shown_story, shown_patches) returned _ {
-      story == shown_story
-        and patches == shown_patches
-        and (winner == :mechanic) == ending.are_sure_to_win(patches, state)
-        and (winner == :gremlin) == any leak in story.leaks { not patches.has(leak) }
-        and if side == :gremlin { (winner == :mechanic) == ending.is_cornered(state) }
-    }
+    promises.were_named(patches, role.side())
+      and promises.is_true_verdict(winner, story, patches, role.side())
   }
 
   var player = Player { side: role.side(), input: io.stdin() }, state = Duel.new(rules)
