@@ -21,7 +21,7 @@ pub type Refusal = no_dips_left | off_the_tube | too_wide | impossible_answer
 pub type Duel {
   pub readonly rules: Rules,
   pub readonly clues: List<Clue>,
-  pub readonly placements: List<Placement>,
+  pub readonly placements: List<Placement>,  // in the order of `tube.all_placements`
 }
   // Some placement always fits.
   claim @placements.size > 0

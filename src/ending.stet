@@ -73,12 +73,7 @@ pub fn settle(state: Duel, patches: [Int]) -> Ending {
     return Ending { winner: :gremlin, story: plainest_story(escapes, state.clues) }
   }
 
-  prove every story: Story {
-    if is_credible(story, state) { state.placements.has(story.leaks) }
-  } by {
-    if is_credible(story, state) { clues.explained_leaks_fit(story, state.clues) }
-  }
-
+  proof credible_leaks_are_kept(state)
   Ending { winner: :mechanic, story: plainest_story(state.placements, state.clues) }
 }
 
@@ -93,6 +88,8 @@ fn plainest_story(placements: [Placement], answers: [Clue]) -> Story {
     }
   }
 
+  // If they all need the cover-up, the rule is to show the one whose highest leak is lowest, and so
+  // on down. That's the first, since a duel keeps them in the order of `tube.all_placements`.
   honest = placements.filter(leaks => clues.covered_dip(leaks, answers) is none)
   clues.story_for(honest.min() else placements[0], answers)
 }
@@ -122,11 +119,16 @@ pub proof fn suspects_need_patches(patches: [Int], state: Duel) {
   claim are_sure_to_win(patches, state)
     == every suspect in state.suspects() { patches.has(suspect) }
 
-  prove every story: Story {
+  credible_leaks_are_kept(state)
+  prove every leaks in state.placements { is_credible(clues.story_for(leaks, state.clues), state) }
+}
+
+// The duel has ruled out no leaks that some story could explain, so its placements are all that
+// the patches have to cover.
+proof fn credible_leaks_are_kept(state: Duel) {
+  claim every story: Story {
     if is_credible(story, state) { state.placements.has(story.leaks) }
   } by {
     if is_credible(story, state) { clues.explained_leaks_fit(story, state.clues) }
   }
-
-  prove every leaks in state.placements { is_credible(clues.story_for(leaks, state.clues), state) }
 }

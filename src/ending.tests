@@ -47,3 +47,11 @@ test "if those leaks are patched, a gremlin that can escape is shown the next in
   state = duel_after(small_rules, [clue(1, 2, 1), clue(3, 4, 1)])
   expect settle(state, [1, 3]) == Ending { winner: :gremlin, story: plain([1, 4]) }
 }
+
+test "if they all need the cover-up, the leaks whose highest is lowest are shown" {
+  // The list is (1+3) (1+4) (2+3) (2+4), and the patches rule out the first.
+  rules = Rules { ..small_rules, bucket: 6 }
+  state = duel_after(rules, [clue(1, 6, 1), clue(1, 2, 1), clue(3, 4, 1)])
+  expect settle(state, [1, 3]).story
+    == Story { leaks: [2, 3], cover_up: CoverUp { dip: 0, hole: 2 } }
+}

@@ -83,7 +83,8 @@ pub fn placements(state: Duel) -> Text {
     if clues.covered_dip(leaks, state.clues) is none { sections } else { "({sections})" }
   })
 
-  // The longest entry is (17+18+19+20).
+  // Only the padding keeps two entries apart, so each has to be shorter than its column. One such
+  // as (1+10+11+12) would fill a narrow column. The longest, (17+18+19+20), fits a wide one.
   width = if entries.all(entry => entry.size < narrow_column) { narrow_column } else { wide_column }
   var text = "The leaks could be in these sections. Brackets mean that the finger is spent."
   for line in entries.chunks(screen_width / width) {

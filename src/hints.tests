@@ -72,3 +72,10 @@ test "the list widens its columns for four leaks, to keep them apart within 80 c
   expect lines.all(line => line.size <= 80)
   expect lines.sum(line => line.words().count()) == 4845
 }
+
+test "the list widens its columns as soon as an entry would fill one" {
+  // The longest entries here, such as (1+10+11+12), have just 12 characters.
+  rules = Rules { sections: 12, leaks: 4, bucket: 6, dips: 5, patches: 7 }
+  expect placements(duel_after(rules, [clue(1, 5, 0)]))
+    .contains("\n   (1+8+11+12)   (1+9+10+11)   (1+9+10+12)   (1+9+11+12)  (1+10+11+12)\n")
+}

@@ -186,6 +186,8 @@ fn work_by_answer(state: Duel, fitting: [Candidate], arc: Arc) -> [Int; max_leak
     }
   }
 
+  // An answer that leaves a patch for every suspect corners the gremlin. So there's no work left
+  // after it, however many placements still fit.
   for streams in 0..=max_leaks {
     if suspects[streams].count_ones() <= state.rules.patches { work[streams] = 0 }
   }

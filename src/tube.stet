@@ -85,6 +85,8 @@ pub spec fn ways_to_choose(total: Int, chosen: Int) -> Int {
   ways_to_choose(total - 1, chosen) + ways_to_choose(total - 1, chosen - 1)
 }
 
+// They come in order of their highest leak, then their next highest, and so on. The ending relies
+// on that to choose among placements that all need the cover-up.
 pub fn all_placements(sections: Size, leak_count: Size) -> List<Placement> {
   claim every leaks in result { is_placement(leaks, sections, leak_count) }
   claim every leaks: Placement {

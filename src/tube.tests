@@ -18,3 +18,8 @@ test "placements are the combinations of sections" {
   expect all_placements(20, 3).size == 1140
   expect all_placements(2, 3).is_empty()
 }
+
+test "placements come in order of their highest leak, then their next highest" {
+  expect all_placements(4, 2) == [[1, 2], [1, 3], [2, 3], [1, 4], [2, 4], [3, 4]]
+  expect all_placements(20, each(1..=4)).map(leaks => leaks.reversed()).is_sorted()
+}
