@@ -1,7 +1,7 @@
 import ./helpers { Dice }
 import ./levels { Level }
 
-test "the levels' fair dips are as the ticket says" {
+test "each level has its fair dips, for you and for the computer" {
   (level, yours, computers) = each((Level.easy, 6, 5), (Level.medium, 8, 9), (Level.hard, 10, 11))
   expect dips(level.rules(:mechanic), :mechanic) == yours
   expect dips(level.rules(:gremlin), :gremlin) == computers

@@ -1,5 +1,17 @@
 import ./duel { Rules }
 import ./helpers { clue, duel_after, small_rules }
+import ./plain_play { dip_against_gremlin }
+
+// The computer mechanic loses this duel, so its solution is the shortest win, which has these dips.
+const tight_rules = Rules { sections: 8, leaks: 3, bucket: 3, dips: 5, patches: 5 }
+const tight_dips: List<(Int, Int)> = [(1, 2), (1, 3), (8, 2), (1, 2), (1, 1)]
+
+fn duel_after_dips(rules: Rules, dips: [(Int, Int)]) -> Duel {
+  dip_against_gremlin(rules, state => {
+    (first, last) = try dips.get(state.clues.size)
+    Arc { first, last }
+  })
+}
 
 test "a mechanic who can't dip any more, or needn't, is told where to patch" {
   cornered = duel_after(small_rules, [clue(1, 3, 0), clue(1, 3, 0)])
@@ -9,38 +21,26 @@ test "a mechanic who can't dip any more, or needn't, is told where to patch" {
   expect for_mechanic(beaten, none) == "It's too late, but try sections 1, 2 and 6."
 }
 
-// The computer mechanic loses this duel, and its shortest win has five dips.
-const forgetful_rules = Rules { sections: 8, leaks: 3, bucket: 3, dips: 5, patches: 5 }
-
-fn duel_after_dips(rules: Rules, dips: [(Int, Int)]) -> Duel {
-  var state = Duel.new(rules)
-  for (first, last) in dips { state.record(gremlin.answer(state, Arc { first, last })) }
-  state
-}
-
 test "after the solution's first dips, the hint is its next move" {
-  found = solution.find(forgetful_rules, :mechanic) else panic("these are fair dips")
-  dips: List<(Int, Int)> = [(1, 2), (1, 3), (8, 2), (1, 2), (1, 1)]
-  expect List.filled_by(
-    6,
-    made => for_mechanic(duel_after_dips(forgetful_rules, dips[..made]), found),
-  )
-    == [
-      "Try dip 1 2.",
-      "Try dip 1 3.",
-      "Try dip 8 2.",
-      "Try dip 1 2.",
-      "Try dip 1.",
-      "Patch sections 2, 4, 5, 6 and 7.",
-    ]
+  found = solution.find(tight_rules, :mechanic) else panic("these are fair dips")
+  hinted =
+    List.filled_by(6, made => for_mechanic(duel_after_dips(tight_rules, tight_dips[..made]), found))
+  expect hinted == [
+    "Try dip 1 2.",
+    "Try dip 1 3.",
+    "Try dip 8 2.",
+    "Try dip 1 2.",
+    "Try dip 1.",
+    "Patch sections 2, 4, 5, 6 and 7.",
+  ]
 }
 
 test "after any other dip, the hints are the computer's, even if later dips match again" {
-  found = solution.find(forgetful_rules, :mechanic) else panic("these are fair dips")
-  var dips: List<(Int, Int)> = [(1, 2), (1, 3), (8, 2), (1, 2), (1, 1)]
+  found = solution.find(tight_rules, :mechanic) else panic("these are fair dips")
+  var dips = copy tight_dips
   strayed = each(0..5)
   dips[strayed] = each((5, 7), dips[(strayed + 1) % 5])
-  state = duel_after_dips(forgetful_rules, dips[..each(strayed + 1..=5)])
+  state = duel_after_dips(tight_rules, dips[..each(strayed + 1..=5)])
   expect for_mechanic(state, found) == for_mechanic(state, none)
 }
 
