@@ -5,15 +5,20 @@ import ./helpers { Dice }
 import ./hinted_games
 import ./last_screens
 import ./levels { Level }
+import ./games/refereed { referee_gremlin, referee_mechanic }
 import ./referee
 import ./transcripts
 
-fn with_tool(scene: fn()) { scenarios.run(main, autostart: false, scene) }
+pub fn with_tool(scene: fn()) { scenarios.run(main, autostart: false, scene) }
 
-fn play_game(arguments: Str, input: [u8]) -> Text {
+pub fn play_game(arguments: Str, input: [u8]) -> Text {
   result = run_command(arguments, input: input)
   expect result.exit_code == 0 and result.stderr == ""
   result.stdout
+}
+
+pub fn tube_arguments(rules: Rules) -> Text {
+  "--sections {rules.sections} --leaks {rules.leaks} --bucket {rules.bucket} --patches {rules.patches}"
 }
 
 test "a mechanic who patches too soon is shown a leak that needs no cover-up" with scenarios {
@@ -157,156 +162,22 @@ test "an unknown level is refused" with scenarios {
   with_tool(() => { expect run_command("--level brutal").exit_code == 2 })
 }
 
-type Section = Int where 1 <= it <= 16
-type Streams = Int where 0 <= it <= 2
-
-// The marks on a row of the medium level's board, one for each section.
-fn marks(row: Str) -> List<Text> { row[7..55].words().map(mark => "{mark}") }
-
-// Checks the last board as a player would, from what's printed alone.
-fn expect_ending_to_add_up(output: Str, answers: [Int]) {
-  lines = output.lines()
-  top = lines.find_last_where(line => line.starts_with("section ")) else panic("no board")
-  leaks = marks(lines[top + 1 + answers.size])
-  patches = marks(lines[top + 2 + answers.size])
-  expect leaks.count(mark => mark == "*") == 2
-
-  var fingers = 0
-  for dip, streams in answers {
-    row = marks(lines[top + 1 + dip])
-    for at, mark in row {
-      if mark != "." { expect (leaks[at] == "*") == (mark != "~") }
-    }
-
-    expect row.count(mark => mark == "o") == streams
-    fingers += row.count(mark => mark == "X")
-  }
-
-  expect fingers == Int(not output.contains("never used its finger"))
-  is_flat = any at in 0..16 { leaks[at] == "*" and patches[at] != "#" }
-  expect output.ends_with(if is_flat { "The gremlin wins!\n" } else { "The mechanic wins!\n" })
-}
-
-// Reads the answers from the lines that begin with `prefix`, each of which ends with one.
-fn printed_answers(lines: [Str], prefix: Str) -> List<Int> {
-  lines.filter(line => line.starts_with(prefix)).map(line => {
-    words = line.words().list()
-    count = words[words.size - 2]
-    if count == "no" { 0 } else { count.to_int() else panic("no answer in {line}") }
-  })
-}
-
-test "whatever a mechanic does, the printed ending explains the printed answers" (
-  dips: List<(Section, Section)>,
-  patches: [Section; 3],
-) with scenarios {
-  moves = dips.map(((first, last)) => "dip {first} {last}\n").join("")
-  with_tool(() => {
-    output = play_game("--level medium", "{moves}patch {patches[0]} {patches[1]} {patches[2]}\n")
-    expect_ending_to_add_up(output, printed_answers(output.lines(), "You dip "))
-  })
-}
-
-test "whatever a gremlin says, the printed ending explains the answers that were accepted" (
-  tries: List<Streams>,
-) with scenarios {
-  // One of 0, 1 and 2 is always possible, so the padding finishes the duel.
-  said = tries.map(streams => Int(streams)) + List.filled_by(21, turn => turn % 3)
-  with_tool(() => {
-    input = said.map(streams => "{streams}\n").join("")
-    output = play_game("--level medium --side gremlin", input)
-    replies = output.split_text("does it see?\n").list()
-    var accepted = List<Int>()
-    for turn, reply in replies[1..] {
-      if not reply.starts_with("Impossible!") { accepted.push(said[turn]) }
-    }
-
-    expect_ending_to_add_up(output, accepted)
-  })
-}
-
-// Plays a game under the referee's eye, and returns it. With no patches, the mechanic walks away.
-fn referee_mechanic(level: referee.Level, dips: [(Int, Int)], patches: [Int]) -> Text {
-  referee_mechanic_on("--level {level.name}", level.limits(level.your_dips), dips, patches)
-}
-
-fn referee_mechanic_on(
-  arguments: Str,
-  limits: referee.Limits,
-  dips: [(Int, Int)],
-  patches: [Int],
-) -> Text {
-  var input = dips.map(((first, last)) => "dip {first} {last}\n").join("")
-  if patches.is_empty() {
-    input.add(referee.parting_lines)
-  } else {
-    input.add("patch {patches.map(patch => "{patch}").join(" ")}\n")
-  }
-
-  output = play_game(arguments, input)
-  referee.check_mechanic_game(limits, dips, patches, output)
-  output
-}
-
 test "with two leaks, the ending names the one under the finger, and the one with no patch"
     with scenarios {
   with_tool(() => {
-    expect referee_mechanic(:medium, [(5, 10), (8, 12), (2, 5)], [1, 16]).ends_with("""
+    expect referee_mechanic(:level(:medium), [(5, 10), (8, 12), (2, 5)], [1, 16]).ends_with("""
       The leaks were in sections 1 and 13.
       The gremlin never used its finger.
       Pssss... air escapes from section 13. The gremlin wins!
 
       """)
-    expect referee_mechanic(:medium, [(5, 10), (8, 12), (2, 5), (2, 7)], [1, 16]).ends_with("""
-      The leaks were in sections 1 and 2.
-      In dip 3, the gremlin held its finger over section 2 (X).
-      Pssss... air escapes from section 2. The gremlin wins!
+    expect referee_mechanic(:level(:medium), [(5, 10), (8, 12), (2, 5), (2, 7)], [1, 16])
+      .ends_with("""
+        The leaks were in sections 1 and 2.
+        In dip 3, the gremlin held its finger over section 2 (X).
+        Pssss... air escapes from section 2. The gremlin wins!
 
-      """)
-  })
-}
-
-// These reach one past the ends of the longest tube, and one past the widest bucket.
-type Start = Int where 0 <= it <= 21
-type Width = Int where 1 <= it <= 9
-
-test "on any level, the referee agrees with every line that a mechanic is shown" (
-  level: referee.Level,
-  moves: List<(Start, Width)>,
-  spots: List<Start>,
-) with scenarios {
-  set_time_limit(120s)
-
-  dips = moves.map(((first, width)) => (Int(first), (first + width - 2) % level.sections + 1))
-  patches = spots.first_items(level.patches).map(spot => spot % level.sections + 1)
-  with_tool(() => { _ = referee_mechanic(level, dips, patches) })
-}
-
-fn referee_gremlin(level: referee.Level, answers: [Int]) -> Text {
-  referee_gremlin_on("--level {level.name}", level.limits(level.computer_dips), answers)
-}
-
-fn referee_gremlin_on(arguments: Str, limits: referee.Limits, answers: [Int]) -> Text {
-  input = answers.map(streams => "{streams}\n").join("") + referee.parting_lines
-  output = play_game("{arguments} --side gremlin", input)
-  referee.check_gremlin_game(limits, answers, output)
-  output
-}
-
-// This reaches one past the most leaks.
-type Claimed = Int where 0 <= it <= 4
-
-test "on any level, the referee agrees with every line that a gremlin is shown" (
-  level: referee.Level,
-  tries: List<Claimed>,
-  walks_away: Bool,
-) with scenarios {
-  set_time_limit(120s)
-
-  // One of 0 to 3 is always possible, so the padding finishes the duel.
-  padding = List.filled_by(if walks_away { 0 } else { 4 * level.computer_dips }, turn => turn % 4)
-  with_tool(() => {
-    _ = referee_gremlin(level, tries.map(streams => Int(streams)) + padding)
+        """)
   })
 }
 
@@ -338,7 +209,7 @@ test "a mechanic can win every level at the terminal" with scenarios {
   level = each(referee.Level.all)
   (dips, patches) = winning_repair(level)
   with_tool(() => {
-    expect referee_mechanic(level, dips, patches).ends_with("mechanic wins!\n")
+    expect referee_mechanic(:level(level), dips, patches).ends_with("mechanic wins!\n")
   })
 }
 
@@ -347,7 +218,7 @@ test "after each dip of a winning line, a mechanic can see the list and a hint, 
   level = each(referee.Level.all)
   (dips, _) = winning_repair(level)
   made = each(0..=dips.size)
-  with_tool(() => { _ = referee_mechanic(level, dips[..made], []) })
+  with_tool(() => { _ = referee_mechanic(:level(level), dips[..made], []) })
 }
 
 test "a cornered gremlin still wins if any one patch is misplaced" with scenarios {
@@ -355,7 +226,7 @@ test "a cornered gremlin still wins if any one patch is misplaced" with scenario
   var (dips, patches) = winning_repair(level)
   patches[each(0..level.patches)] = 1
   with_tool(() => {
-    expect referee_mechanic(level, dips, patches).ends_with("gremlin wins!\n")
+    expect referee_mechanic(:level(level), dips, patches).ends_with("gremlin wins!\n")
   })
 }
 
@@ -370,14 +241,14 @@ test "a gremlin can win every level at the terminal, and can lose" with scenario
   ]
   (level, answers, winner) = each(games)
   with_tool(() => {
-    expect referee_gremlin(level, answers).ends_with("{winner.name} wins!\n")
+    expect referee_gremlin(:level(level), answers).ends_with("{winner.name} wins!\n")
   })
 }
 
 test "before each answer, a gremlin can see the list and a hint, and quit" with scenarios {
   answers = [0, 1, 1, 1, 0, 0, 0, 0, 0]
   given = each(0..answers.size)
-  with_tool(() => { _ = referee_gremlin(:hard, answers[..given]) })
+  with_tool(() => { _ = referee_gremlin(:level(:hard), answers[..given]) })
 }
 
 test "every level announces its limits, and refuses one dip, section or patch more" with scenarios {
@@ -394,7 +265,8 @@ test "every level announces its limits, and refuses one dip, section or patch mo
 
     too_wide: List<(Int, Int)> = [(1, level.bucket + 1), (level.sections, level.bucket)]
     widest = List.filled(level.your_dips + 1, (Int(level.sections), level.bucket - 1))
-    expect referee_mechanic(level, too_wide + widest, []).count("You dip") == level.your_dips
+    expect referee_mechanic(:level(level), too_wide + widest, []).count("You dip")
+      == level.your_dips
   })
 }
 
@@ -499,51 +371,6 @@ test "every count of a thousand or more has its comma" with scenarios {
       .contains("\n4,845 placements fit, 3,876 with the finger still free.")
     expect play_game(game.arguments, game.input).ends_with(game.output)
   })
-}
-
-fn tube_arguments(rules: Rules) -> Text {
-  "--sections {rules.sections} --leaks {rules.leaks} --bucket {rules.bucket} --patches {rules.patches}"
-}
-
-fn limits_of(rules: Rules) -> referee.Limits {
-  Rules { sections, leaks, bucket, patches, dips } = rules
-  referee.Limits { sections, leaks, bucket, patches, dips }
-}
-
-test "on any tube, the referee agrees with every line that a mechanic is shown" (
-  dice: Dice,
-  moves: List<(u8, u8)>,
-  spots: List<u8>,
-) with scenarios {
-  set_time_limit(120s)
-
-  // These reach one past each end of the tube, and one past the bucket.
-  rules = dice.rules()
-  dips = moves.map(((start, extra_width)) => {
-    first = start % (rules.sections + 2)
-    (first, (first + extra_width % (rules.bucket + 1) - 1) % rules.sections + 1)
-  })
-
-  patches = spots.first_items(rules.patches).map(spot => spot % rules.sections + 1)
-  arguments = "{tube_arguments(rules)} --dips {rules.dips}"
-  with_tool(() => {
-    _ = referee_mechanic_on(arguments, limits_of(rules), dips, patches)
-  })
-}
-
-test "on any tube, the referee agrees with every line that a gremlin is shown" (
-  dice: Dice,
-  tries: List<u8>,
-  walks_away: Bool,
-) with scenarios {
-  set_time_limit(120s)
-
-  // One of 0 to 4 is always possible, so the padding finishes the duel.
-  rules = dice.rules()
-  padding = List.filled_by(if walks_away { 0 } else { 5 * Int(rules.dips) }, turn => turn % 5)
-  answers = tries.map(streams => streams % (rules.leaks + 2)) + padding
-  arguments = "{tube_arguments(rules)} --dips {rules.dips}"
-  with_tool(() => { _ = referee_gremlin_on(arguments, limits_of(rules), answers) })
 }
 
 // The largest tubes take too long for this, and are left to the scripts.
