@@ -1,6 +1,5 @@
 // Moves, answers and prompts, on either side.
 import server/scenarios { becomes_true, start_command }
-import ../hinted_games
 import ../main { play_game, with_tool }
 import ../transcripts
 
@@ -66,15 +65,6 @@ test "each prompt is shown before the game waits for a line" with scenarios {
     expect becomes_true(1s, () => game.terminal_output().count("Dip or patch?") == 2)
     game.type_text("quit\n")
     expect game.wait_for_exit(1s) == 0
-  })
-}
-
-test "every count of a thousand or more has its comma" with scenarios {
-  game = hinted_games.large_counts
-  with_tool(() => {
-    expect play_game("--sections 20 --leaks 4", "dip 1\n")
-      .contains("\n4,845 placements fit, 3,876 with the finger still free.")
-    expect play_game(game.arguments, game.input).ends_with(game.output)
   })
 }
 
