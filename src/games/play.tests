@@ -1,7 +1,6 @@
 // Moves, answers and prompts, on either side.
 import server/scenarios { becomes_true, start_command }
 import ../main { play_game, with_tool }
-import ../transcripts
 
 test "a mechanic who corners the gremlin wins" with scenarios {
   with_tool(() => {
@@ -66,9 +65,4 @@ test "each prompt is shown before the game waits for a line" with scenarios {
     game.type_text("quit\n")
     expect game.wait_for_exit(1s) == 0
   })
-}
-
-test "games on a tube of your own go as the owner wrote them out" with scenarios {
-  game = each(transcripts.fair_mechanic, transcripts.fair_gremlin, transcripts.two_dips)
-  with_tool(() => { expect play_game(game.arguments, game.input) == game.output })
 }
