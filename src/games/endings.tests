@@ -231,3 +231,46 @@ test "any bytes at all end in an explanation" (input: List<u8>, side: Side) with
     expect play_game("--side {side.name}", input).contains("The leak was in section ")
   })
 }
+
+test "a gremlin who escapes the patch is shown leaks that the list has in brackets" with scenarios {
+  with_tool(() => {
+    expect play_game("", "dip 1 6\ndip 7 11\nlist\npatch 13\npatch 12\n").ends_with("""
+      section  1  2  3  4  5  6  7  8  9 10 11 12
+      suspect  ?  ?  ?  ?  ?  ?  ?  ?  ?  ?  ?  ?
+      12 placements fit, the finger is still free. 7 dips left.
+      Dip or patch?
+      You dip sections 1 to 6: no bubbles.
+
+      section  1  2  3  4  5  6  7  8  9 10 11 12
+      dip 1    ~  ~  ~  ~  ~  ~  .  .  .  .  .  .  no bubbles
+      suspect  ?  ?  ?  ?  ?  ?  ?  ?  ?  ?  ?  ?
+      12 placements fit, 6 with the finger still free. 6 dips left.
+      Dip or patch?
+      You dip sections 7 to 11: no bubbles.
+
+      section  1  2  3  4  5  6  7  8  9 10 11 12
+      dip 1    ~  ~  ~  ~  ~  ~  .  .  .  .  .  .  no bubbles
+      dip 2    .  .  .  .  .  .  ~  ~  ~  ~  ~  .  no bubbles
+      suspect  ?  ?  ?  ?  ?  ?  ?  ?  ?  ?  ?  ?
+      12 placements fit, 1 with the finger still free. 5 dips left.
+      Dip or patch?
+      The leaks could be in these sections. Brackets mean that the finger is spent.
+               (1)         (2)         (3)         (4)         (5)         (6)
+               (7)         (8)         (9)        (10)        (11)          12
+      Dip or patch?
+      The sections are numbered from 1 to 12.
+      Dip or patch?
+
+      section  1  2  3  4  5  6  7  8  9 10 11 12
+      dip 1    X  ~  ~  ~  ~  ~  .  .  .  .  .  .  no bubbles
+      dip 2    .  .  .  .  .  .  ~  ~  ~  ~  ~  .  no bubbles
+      leaks    *  .  .  .  .  .  .  .  .  .  .  .
+      patches  .  .  .  .  .  .  .  .  .  .  .  #
+
+      The leak was in section 1.
+      In dip 1, the gremlin held its finger over section 1 (X).
+      Pssss... air escapes from section 1. The gremlin wins!
+
+      """)
+  })
+}

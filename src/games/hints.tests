@@ -196,3 +196,76 @@ test "the hints follow the solution past a refused dip, until another is made" w
       """)
   })
 }
+
+test "the list keeps entries of 12 characters apart" with scenarios {
+  input = "0\nlist\n"
+  with_tool(() => {
+    expect play_game("--side gremlin --sections 12 --leaks 4 --dips 5", input).ends_with("""
+      section  1  2  3  4  5  6  7  8  9 10 11 12
+      suspect  ?  ?  ?  ?  ?  ?  ?  ?  ?  ?  ?  ?
+      dip 1    ~  ~  ~  ~  ~  .  .  .  .  .  .  .  how many?
+      495 placements fit, the finger is still free. 5 dips left.
+      The mechanic dips sections 1 to 5. How many streams does it see?
+
+      section  1  2  3  4  5  6  7  8  9 10 11 12
+      dip 1    ~  ~  ~  ~  ~  .  .  .  .  .  .  .  no bubbles
+      suspect  ?  ?  ?  ?  ?  ?  ?  ?  ?  ?  ?  ?
+      dip 2    .  .  .  .  ~  ~  ~  ~  .  .  .  .  how many?
+      210 placements fit, 35 with the finger still free. 4 dips left.
+      The mechanic dips sections 5 to 8. How many streams does it see?
+      The leaks could be in these sections. Brackets mean that the finger is spent.
+           (1+6+7+8)     (1+6+7+9)    (1+6+7+10)    (1+6+7+11)    (1+6+7+12)
+           (1+6+8+9)    (1+6+8+10)    (1+6+8+11)    (1+6+8+12)    (1+6+9+10)
+          (1+6+9+11)    (1+6+9+12)   (1+6+10+11)   (1+6+10+12)   (1+6+11+12)
+           (1+7+8+9)    (1+7+8+10)    (1+7+8+11)    (1+7+8+12)    (1+7+9+10)
+          (1+7+9+11)    (1+7+9+12)   (1+7+10+11)   (1+7+10+12)   (1+7+11+12)
+          (1+8+9+10)    (1+8+9+11)    (1+8+9+12)   (1+8+10+11)   (1+8+10+12)
+         (1+8+11+12)   (1+9+10+11)   (1+9+10+12)   (1+9+11+12)  (1+10+11+12)
+           (2+6+7+8)     (2+6+7+9)    (2+6+7+10)    (2+6+7+11)    (2+6+7+12)
+           (2+6+8+9)    (2+6+8+10)    (2+6+8+11)    (2+6+8+12)    (2+6+9+10)
+          (2+6+9+11)    (2+6+9+12)   (2+6+10+11)   (2+6+10+12)   (2+6+11+12)
+           (2+7+8+9)    (2+7+8+10)    (2+7+8+11)    (2+7+8+12)    (2+7+9+10)
+          (2+7+9+11)    (2+7+9+12)   (2+7+10+11)   (2+7+10+12)   (2+7+11+12)
+          (2+8+9+10)    (2+8+9+11)    (2+8+9+12)   (2+8+10+11)   (2+8+10+12)
+         (2+8+11+12)   (2+9+10+11)   (2+9+10+12)   (2+9+11+12)  (2+10+11+12)
+           (3+6+7+8)     (3+6+7+9)    (3+6+7+10)    (3+6+7+11)    (3+6+7+12)
+           (3+6+8+9)    (3+6+8+10)    (3+6+8+11)    (3+6+8+12)    (3+6+9+10)
+          (3+6+9+11)    (3+6+9+12)   (3+6+10+11)   (3+6+10+12)   (3+6+11+12)
+           (3+7+8+9)    (3+7+8+10)    (3+7+8+11)    (3+7+8+12)    (3+7+9+10)
+          (3+7+9+11)    (3+7+9+12)   (3+7+10+11)   (3+7+10+12)   (3+7+11+12)
+          (3+8+9+10)    (3+8+9+11)    (3+8+9+12)   (3+8+10+11)   (3+8+10+12)
+         (3+8+11+12)   (3+9+10+11)   (3+9+10+12)   (3+9+11+12)  (3+10+11+12)
+           (4+6+7+8)     (4+6+7+9)    (4+6+7+10)    (4+6+7+11)    (4+6+7+12)
+           (4+6+8+9)    (4+6+8+10)    (4+6+8+11)    (4+6+8+12)    (4+6+9+10)
+          (4+6+9+11)    (4+6+9+12)   (4+6+10+11)   (4+6+10+12)   (4+6+11+12)
+           (4+7+8+9)    (4+7+8+10)    (4+7+8+11)    (4+7+8+12)    (4+7+9+10)
+          (4+7+9+11)    (4+7+9+12)   (4+7+10+11)   (4+7+10+12)   (4+7+11+12)
+          (4+8+9+10)    (4+8+9+11)    (4+8+9+12)   (4+8+10+11)   (4+8+10+12)
+         (4+8+11+12)   (4+9+10+11)   (4+9+10+12)   (4+9+11+12)  (4+10+11+12)
+           (5+6+7+8)     (5+6+7+9)    (5+6+7+10)    (5+6+7+11)    (5+6+7+12)
+           (5+6+8+9)    (5+6+8+10)    (5+6+8+11)    (5+6+8+12)    (5+6+9+10)
+          (5+6+9+11)    (5+6+9+12)   (5+6+10+11)   (5+6+10+12)   (5+6+11+12)
+           (5+7+8+9)    (5+7+8+10)    (5+7+8+11)    (5+7+8+12)    (5+7+9+10)
+          (5+7+9+11)    (5+7+9+12)   (5+7+10+11)   (5+7+10+12)   (5+7+11+12)
+          (5+8+9+10)    (5+8+9+11)    (5+8+9+12)   (5+8+10+11)   (5+8+10+12)
+         (5+8+11+12)   (5+9+10+11)   (5+9+10+12)   (5+9+11+12)  (5+10+11+12)
+             6+7+8+9      6+7+8+10      6+7+8+11      6+7+8+12      6+7+9+10
+            6+7+9+11      6+7+9+12     6+7+10+11     6+7+10+12     6+7+11+12
+            6+8+9+10      6+8+9+11      6+8+9+12     6+8+10+11     6+8+10+12
+           6+8+11+12     6+9+10+11     6+9+10+12     6+9+11+12    6+10+11+12
+            7+8+9+10      7+8+9+11      7+8+9+12     7+8+10+11     7+8+10+12
+           7+8+11+12     7+9+10+11     7+9+10+12     7+9+11+12    7+10+11+12
+           8+9+10+11     8+9+10+12     8+9+11+12    8+10+11+12    9+10+11+12
+      The mechanic dips sections 5 to 8. How many streams does it see?
+
+      section  1  2  3  4  5  6  7  8  9 10 11 12
+      dip 1    ~  ~  ~  ~  ~  .  .  .  .  .  .  .  no bubbles
+      leaks    .  .  .  .  .  *  *  *  *  .  .  .
+
+      The leaks were in sections 6, 7, 8 and 9.
+      The gremlin never used its finger.
+      The repair is abandoned.
+
+      """)
+  })
+}

@@ -34,6 +34,7 @@ test "a wrong value is told its range on this tube, and the first in the table i
     ("--dips 0 --patches 0 --bucket 0 --leaks 0 --sections 0", "--sections has to be from 4 to 20"),
     ("--dips x --patches 0 --bucket 0 --leaks 0", "--leaks has to be from 1 to 4"),
     ("--dips 0 --patches x --bucket 0", "--bucket has to be from 1 to 12"),
+    ("--dips 41 --bucket 6 --sections 5", "--bucket has to be from 1 to 5"),
     ("--dips 0 --patches 0", "--patches has to be from 1 to 9"),
   )
   with_tool(() => expect_refusal(arguments, message))

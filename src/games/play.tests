@@ -66,3 +66,95 @@ test "each prompt is shown before the game waits for a line" with scenarios {
     expect game.wait_for_exit(1s) == 0
   })
 }
+
+test "a mechanic's moves can be typed loosely, and lines that aren't moves cost nothing"
+    with scenarios {
+  with_tool(() => {
+    expect play_game("--dips 2", "patch\npump\n\n  DIP 11-2\n3, 5\npatch 3 3\n").ends_with("""
+      section  1  2  3  4  5  6  7  8  9 10 11 12
+      suspect  ?  ?  ?  ?  ?  ?  ?  ?  ?  ?  ?  ?
+      12 placements fit, the finger is still free. 2 dips left.
+      Dip or patch?
+      I didn't understand that. Try dip 2 5, patch 7 or help.
+      Dip or patch?
+      I didn't understand that. Try dip 2 5, patch 7 or help.
+      Dip or patch?
+      Dip or patch?
+      You dip sections 11 to 2: no bubbles.
+
+      section  1  2  3  4  5  6  7  8  9 10 11 12
+      dip 1    ~  ~  .  .  .  .  .  .  .  .  ~  ~  no bubbles
+      suspect  ?  ?  ?  ?  ?  ?  ?  ?  ?  ?  ?  ?
+      12 placements fit, 8 with the finger still free. 1 dip left.
+      Dip or patch?
+      You dip sections 3 to 5: no bubbles.
+
+      section  1  2  3  4  5  6  7  8  9 10 11 12
+      dip 1    ~  ~  .  .  .  .  .  .  .  .  ~  ~  no bubbles
+      dip 2    .  .  ~  ~  ~  .  .  .  .  .  .  .  no bubbles
+      suspect  ?  ?  ?  ?  ?  ?  ?  ?  ?  ?  ?  ?
+      12 placements fit, 5 with the finger still free. 0 dips left.
+      The bucket is dry. Where do you patch?
+
+      section  1  2  3  4  5  6  7  8  9 10 11 12
+      dip 1    ~  ~  .  .  .  .  .  .  .  .  ~  ~  no bubbles
+      dip 2    .  .  ~  ~  ~  .  .  .  .  .  .  .  no bubbles
+      leaks    .  .  .  .  .  *  .  .  .  .  .  .
+      patches  .  .  #  .  .  .  .  .  .  .  .  .
+
+      The leak was in section 6.
+      The gremlin never used its finger.
+      Pssss... air escapes from section 6. The gremlin wins!
+
+      """)
+  })
+}
+
+test "a mechanic who has cornered the gremlin may still dip" with scenarios {
+  arguments = "--sections 8 --leaks 4 --bucket 2 --patches 7 --dips 3"
+  input = "1\n1\n8\npatch 2, 3, 4, 5, 6, 7, 8\n"
+  with_tool(() => {
+    expect play_game(arguments, input).ends_with("""
+      section  1  2  3  4  5  6  7  8
+      suspect  ?  ?  ?  ?  ?  ?  ?  ?
+      70 placements fit, the finger is still free. 3 dips left.
+      Dip or patch?
+      You dip section 1: no bubbles.
+
+      section  1  2  3  4  5  6  7  8
+      dip 1    ~  .  .  .  .  .  .  .  no bubbles
+      suspect  ?  ?  ?  ?  ?  ?  ?  ?
+      70 placements fit, 35 with the finger still free. 2 dips left.
+      Dip or patch?
+      You dip section 1: no bubbles.
+
+      section  1  2  3  4  5  6  7  8
+      dip 1    ~  .  .  .  .  .  .  .  no bubbles
+      dip 2    ~  .  .  .  .  .  .  .  no bubbles
+      suspect  .  ?  ?  ?  ?  ?  ?  ?
+      35 placements fit, the finger is still free. 1 dip left.
+      The gremlin is cornered! Where do you patch?
+      You dip section 8: no bubbles.
+
+      section  1  2  3  4  5  6  7  8
+      dip 1    ~  .  .  .  .  .  .  .  no bubbles
+      dip 2    ~  .  .  .  .  .  .  .  no bubbles
+      dip 3    .  .  .  .  .  .  .  ~  no bubbles
+      suspect  .  ?  ?  ?  ?  ?  ?  ?
+      35 placements fit, 15 with the finger still free. 0 dips left.
+      The gremlin is cornered! Where do you patch?
+
+      section  1  2  3  4  5  6  7  8
+      dip 1    ~  .  .  .  .  .  .  .  no bubbles
+      dip 2    ~  .  .  .  .  .  .  .  no bubbles
+      dip 3    .  .  .  .  .  .  .  ~  no bubbles
+      leaks    .  *  *  *  *  .  .  .
+      patches  .  #  #  #  #  #  #  #
+
+      The leaks were in sections 2, 3, 4 and 5.
+      The gremlin never used its finger.
+      The tube holds. The mechanic wins!
+
+      """)
+  })
+}

@@ -36,6 +36,13 @@ test "a duel that can't be won has no solution, but is still played" with scenar
   })
 }
 
+test "a mechanic with one dip fewer than is fair has no solution" with scenarios {
+  with_tool(() => {
+    result = run_command("--sections 12 --leaks 3 --bucket 4 --patches 9 --dips 1 --solve")
+    expect (result.exit_code, result.stdout, result.stderr) == (1, "", "No win was found.\n")
+  })
+}
+
 test "a mechanic's solution is for the tube that the options describe" with scenarios {
   with_tool(() => {
     expect play_game("--level medium --sections 11 --patches 4 --solve", "")

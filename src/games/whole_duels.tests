@@ -250,3 +250,129 @@ test "a mechanic with two dips is refused in four ways, and loses" with scenario
       """
   })
 }
+
+test "a gremlin is misunderstood twice, asks for help and the list, and quits" with scenarios {
+  input = "lots\n-1\nhelp\n0\nlist\nquit\n"
+  with_tool(() => {
+    expect play_game("--side gremlin --sections 6 --leaks 2", input) == """
+      THE SHIFTIEST PUNCTURE
+
+      The inner tube is a ring of 6 sections, and 2 sections leak. The mechanic
+      has 4 dips and 3 patches. The bucket holds up to 6 sections in a row, and
+      each leak under water makes one stream of bubbles.
+
+      The gremlin doesn't choose where the leaks are until the patches are on. It
+      may give any answers that could be true, and in one dip it may hold a finger
+      over one hole. The mechanic wins by leaving it no place for an unpatched leak.
+
+      You are the gremlin. You needn't say when you use your finger. Type:
+        0, 1, ...  to say how many streams of bubbles the mechanic sees
+        list       to list the placements of the leaks that still fit
+        hint       to get some advice
+        help       to see this again
+        quit       to give up
+      On the board, ~ was under water, ? may leak and ! must leak.
+
+      section  1  2  3  4  5  6
+      suspect  ?  ?  ?  ?  ?  ?
+      dip 1    ~  ~  .  .  .  .  how many?
+      15 placements fit, the finger is still free. 4 dips left.
+      The mechanic dips sections 1 to 2. How many streams does it see?
+      I didn't understand that. Try a number, such as 0 or 1, or help.
+      The mechanic dips sections 1 to 2. How many streams does it see?
+      I didn't understand that. Try a number, such as 0 or 1, or help.
+      The mechanic dips sections 1 to 2. How many streams does it see?
+      You are the gremlin. You needn't say when you use your finger. Type:
+        0, 1, ...  to say how many streams of bubbles the mechanic sees
+        list       to list the placements of the leaks that still fit
+        hint       to get some advice
+        help       to see this again
+        quit       to give up
+      On the board, ~ was under water, ? may leak and ! must leak.
+      The mechanic dips sections 1 to 2. How many streams does it see?
+
+      section  1  2  3  4  5  6
+      dip 1    ~  ~  .  .  .  .  no bubbles
+      suspect  ?  ?  ?  ?  ?  ?
+      dip 2    ~  ~  ~  .  .  .  how many?
+      14 placements fit, 6 with the finger still free. 3 dips left.
+      The mechanic dips sections 1 to 3. How many streams does it see?
+      The leaks could be in these sections. Brackets mean that the finger is spent.
+             (1+3)       (1+4)       (1+5)       (1+6)       (2+3)       (2+4)
+             (2+5)       (2+6)         3+4         3+5         3+6         4+5
+               4+6         5+6
+      The mechanic dips sections 1 to 3. How many streams does it see?
+
+      section  1  2  3  4  5  6
+      dip 1    ~  ~  .  .  .  .  no bubbles
+      leaks    .  .  *  *  .  .
+
+      The leaks were in sections 3 and 4.
+      The gremlin never used its finger.
+      The repair is abandoned.
+
+      """
+  })
+}
+
+test "on the smallest tube, a mechanic's help fits the bucket, and a hint comes too late"
+    with scenarios {
+  input = "help\ndip 1\nhint\n2\npatch 1\n"
+  with_tool(() => {
+    expect play_game("--sections 4 --bucket 1 --dips 1", input) == """
+      THE SHIFTIEST PUNCTURE
+
+      The inner tube is a ring of 4 sections, and 1 section leaks. The mechanic
+      has 1 dip and 1 patch. The bucket holds up to 1 section in a row, and
+      each leak under water makes one stream of bubbles.
+
+      The gremlin doesn't choose where the leaks are until the patches are on. It
+      may give any answers that could be true, and in one dip it may hold a finger
+      over one hole. The mechanic wins by leaving it no place for an unpatched leak.
+
+      You are the mechanic. Type:
+        dip 2      to dip section 2 (or just 2)
+        patch 4    to patch section 4 and end the duel (name all your patches at once)
+        list       to list the placements of the leaks that still fit
+        hint       to get some advice
+        help       to see this again
+        quit       to give up
+      On the board, ~ was under water, ? may leak and ! must leak.
+
+      section  1  2  3  4
+      suspect  ?  ?  ?  ?
+      4 placements fit, the finger is still free. 1 dip left.
+      Dip or patch?
+      You are the mechanic. Type:
+        dip 2      to dip section 2 (or just 2)
+        patch 4    to patch section 4 and end the duel (name all your patches at once)
+        list       to list the placements of the leaks that still fit
+        hint       to get some advice
+        help       to see this again
+        quit       to give up
+      On the board, ~ was under water, ? may leak and ! must leak.
+      Dip or patch?
+      You dip section 1: no bubbles.
+
+      section  1  2  3  4
+      dip 1    ~  .  .  .  no bubbles
+      suspect  ?  ?  ?  ?
+      4 placements fit, 3 with the finger still free. 0 dips left.
+      The bucket is dry. Where do you patch?
+      It's too late, but try section 1.
+      The bucket is dry. Where do you patch?
+      There are no dips left.
+      The bucket is dry. Where do you patch?
+
+      section  1  2  3  4
+      dip 1    ~  .  .  .  no bubbles
+      leaks    .  *  .  .
+      patches  #  .  .  .
+
+      The leak was in section 2.
+      The gremlin never used its finger.
+      Pssss... air escapes from section 2. The gremlin wins!
+
+      """
+  })
+}
