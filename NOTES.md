@@ -16,8 +16,8 @@
 
 ## Other rules
 - A section has at most one leak.
-- A "possibility" is a placement of the leaks. It counts once, however many holes the finger could
-  have covered.
+- SPEC.md's "possibility" is a placement. It counts once, however many holes the finger could have
+  covered.
 - Bare numbers are always a dip, even after "Where do you patch?" Only `patch 12` patches.
 - The mechanic may patch before the dips run out, and needn't use every patch. A section that's
   named twice takes one patch.
