@@ -31,11 +31,12 @@ pub fn Role.side(self) -> Side {
 }
 
 pub fn run(rules: Rules, role: Role) {
-  // Every answer and every mechanic's hint belongs to the one duel, and the hint has the solution.
+  // Every answer belongs to the one duel, and the computer plays its side of that well.
   claim before Duel.record(state, clue) {
     is_the_duel(state, rules) and promises.computer_plays_well(clue, state, role.side())
   }
 
+  // Every hint for a mechanic is about that duel as it stands, and is given the solution.
   claim before hints.for_mechanic(state, found) {
     is_the_duel(state, rules) and role == :mechanic(found)
   }
