@@ -141,10 +141,11 @@ fn play_gremlin(edit player: Player, edit state: Duel) -> List<Int>? {
     invariant has_every_answer(state)
 
     Console.print(messages.position(state, open_dip: arc))
+    prompt = messages.gremlin_prompt(arc)
     loop {
       invariant has_every_answer(state)  // A refused answer isn't recorded.
 
-      line = try player.ask(state, messages.gremlin_prompt(arc), :streams_in(arc))
+      line = try player.ask(state, prompt, :streams_in(arc))
       if record_answer(edit state, arc, line) { break }
     }
   }
